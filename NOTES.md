@@ -1,0 +1,22 @@
+# Notes
+
+## Open questions about the spec
+- **Who supplies the proposals, and who lies?** The command line does: one proposal for each node,
+  with a word in front of a liar's. The stated number of liars defaults to the spec's one.
+- **How close is "converged"?** With a liar and no bound on delays, no deterministic rules can
+  promise exact agreement. So the user gives a tolerance, 1% by default, which applies to each share.
+- **How small is "too small"?** Fewer than 4f + 1 nodes for f liars. That's the known bound for
+  points in a plane when messages can be late (Mendes and Herlihy, 2013).
+- **Where in the common area does a node move?** To a simple mix near its middle, by a rule that
+  favors none of the three sources.
+
+## Rules that must always hold
+1. Every mix is three exact fractions, none negative, that add up to one.
+2. An honest node's mix always lies within the polygon of the honest starting proposals, whatever
+   the liars send and however late messages are.
+3. A group too small for the stated number of liars is refused, and any other group is accepted.
+4. Every honest node finishes, even if the liars say nothing.
+5. The honest nodes' final mixes differ by no more than the tolerance in any share.
+6. A liar can't get two honest nodes to accept different mixes from it in one round, or put words
+   in an honest node's mouth.
+7. The same command prints the same run.
