@@ -1,0 +1,69 @@
+// Convex polygons of mixes. A mix is a point in a plane, with reservoirs across and groundwater up.
+// The geometry works on a mix's whole-number parts, as homogeneous coordinates, so it never rounds.
+import ./mix { Mix }
+import ./vector { Vector, turn }
+
+// A polygon may be as thin as a segment or a single point. Its corners go counterclockwise from the
+// lowest of the leftmost, and no three are in line, so `==` compares shapes.
+pub type Polygon { pub readonly corners: List<Mix> } where corners.size > 0
+
+// Returns the smallest polygon that holds all the mixes, by Andrew's monotone chain.
+pub fn Polygon.around(mixes: [Mix]) -> Polygon {
+  require mixes.size > 0
+
+  var sorted = copy mixes
+  sorted.sort_with(is_before)
+  sorted.dedup()
+  if sorted.size == 1 { return Polygon { corners: sorted } }
+  Polygon { corners: half_hull(sorted) + half_hull(sorted.reversed()) }
+}
+
+fn is_before(a: Mix, b: Mix) -> Bool {
+  across = a.compare(b, :reservoirs)
+  if across == 0 { a.compare(b, :groundwater) < 0 } else { across < 0 }
+}
+
+// Leaves out the last corner, where the other half begins.
+fn half_hull(sorted: [Mix]) -> List<Mix> {
+  var chain = List<Mix>()
+  for mix in sorted {
+    while chain.size >= 2
+        and turn(chain[chain.size - 2].parts, chain[chain.size - 1].parts, mix.parts) <= 0 {
+      _ = chain.pop()
+    }
+
+    chain.push(mix)
+  }
+
+  _ = chain.pop()
+  chain
+}
+
+// A mix on the boundary counts as inside.
+pub fn Polygon.contains(self, mix: Mix) -> Bool {
+  if @corners.has(mix) { return true }
+  first = @corners[0]
+  if @corners.size == 2 {
+    return is_on_segment(mix.parts, first.parts, @corners[1].parts)
+  }
+
+  for at in 2..@corners.size {
+    if is_in_triangle(mix.parts, first.parts, @corners[at - 1].parts, @corners[at].parts) {
+      return true
+    }
+  }
+
+  false
+}
+
+// By Cramer's rule, the last three turns are the signs of the weights that blend the corners into
+// the point.
+fn is_in_triangle(point: Vector, a: Vector, b: Vector, c: Vector) -> Bool {
+  turn(a, b, c) > 0 and turn(point, b, c) >= 0 and turn(a, point, c) >= 0 and turn(a, b, point) >= 0
+}
+
+// A segment is the side of a triangle on which the third corner has no weight. Any third corner
+// that's out of line will do, and the cross product always is.
+fn is_on_segment(point: Vector, a: Vector, b: Vector) -> Bool {
+  turn(a, b, point) == 0 and is_in_triangle(point, a, b, a.cross(b))
+}
