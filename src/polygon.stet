@@ -67,3 +67,34 @@ fn is_in_triangle(point: Vector, a: Vector, b: Vector, c: Vector) -> Bool {
 fn is_on_segment(point: Vector, a: Vector, b: Vector) -> Bool {
   turn(a, b, point) == 0 and is_in_triangle(point, a, b, a.cross(b))
 }
+
+// Returns none if the polygons share no point. Each corner of the answer is a corner of one of
+// them, or a place where their sides cross, which is as true of segments and points as of the rest.
+pub fn Polygon.intersect(self, other: Polygon) -> Polygon? {
+  if @corners.all(corner => other.contains(corner)) { return self }
+
+  candidates = @corners + other.corners + @crossings(other)
+  common = candidates.filter(mix => @contains(mix) and other.contains(mix))
+  if common.is_empty() { none } else { Polygon.around(common) }
+}
+
+fn Polygon.crossings(self, other: Polygon) -> List<Mix> {
+  var found = List<Mix>()
+  for at, start in other.corners {
+    line = start.parts.cross(other.corner_after(at).parts)
+    for own, corner in @corners {
+      if crossing(corner.parts, @corner_after(own).parts, line) is some(mix) { found.push(mix) }
+    }
+  }
+
+  found
+}
+
+fn Polygon.corner_after(self, at: Size) -> Mix { @corners[(at + 1) % @corners.size] }
+
+// Returns where the segment from a to b passes from one side of the line to the other.
+fn crossing(a: Vector, b: Vector, line: Vector) -> Mix? {
+  (offset_a, offset_b) = (line.dot(a), line.dot(b))
+  if offset_a.sign() * offset_b.sign() >= 0 { return none }
+  Mix.of_ratio(a.scale(offset_b.abs()).add(b.scale(offset_a.abs())))
+}

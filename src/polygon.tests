@@ -34,3 +34,30 @@ test "a polygon holds just the points that no line parts from its mixes" (
     expect polygon.contains(point.mix()) == (depth(point, spots) > 0)
   }
 }
+
+fn common_corners(a: [Mix], b: [Mix]) -> List<Mix>? {
+  Polygon.around(a).intersect(Polygon.around(b)).map(common => common.corners)
+}
+
+test "two triangles can meet in four corners, or six" {
+  expect common_corners([at(0, 0), at(6, 0), at(0, 6)], [at(4, 4), at(4, 1), at(1, 4)])
+    == [at(1, 4), at(4, 1), at(4, 2), at(2, 4)]
+  expect common_corners([at(1, 1), at(7, 1), at(1, 7)], [at(5, 5), at(5, 0), at(0, 5)])
+    == [at(1, 4), at(4, 1), at(5, 1), at(5, 3), at(3, 5), at(1, 5)]
+}
+
+test "segments cross, overlap or miss" {
+  expect common_corners([at(0, 0), at(1, 1)], [at(0, 1), at(2, 0)]) == [Mix.of(1, 1, 16)]
+  expect common_corners([at(0, 0), at(2, 2)], [at(1, 1), at(3, 3)]) == [at(1, 1), at(2, 2)]
+  expect common_corners([at(0, 0), at(1, 1)], [at(2, 2), at(3, 3)]) is none
+}
+
+test "an intersection holds just the points that both polygons do" (a: [Spot; 3], b: [Spot; 4]) {
+  (one, other) = (Polygon.around(mixes_at(a)), Polygon.around(mixes_at(b)))
+  common = one.intersect(other)
+  expect common == other.intersect(one)
+  for point in all_spots() {
+    is_held = common is some(polygon) and polygon.contains(point.mix())
+    expect is_held == (depth(point, a) > 0 and depth(point, b) > 0)
+  }
+}
