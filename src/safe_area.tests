@@ -1,0 +1,37 @@
+import ./plain_geometry { Spot, all_spots, depth, mixes_at }
+
+fn proposed(mixes: [Mix]) -> List<Proposal> {
+  List.filled_by(mixes.size, author => Proposal { author, mix: mixes[author] })
+}
+
+test "each set of possible liars is omitted once" {
+  proposals = proposed(List.filled(4, Mix.of(1, 1, 1)))
+  expect omitting(proposals, 2).map(kept => kept.map(proposal => proposal.author).sum())
+    == [5, 4, 3, 3, 2, 1]
+  expect omitting(proposals, 0) == [proposals]
+}
+
+test "the corners of a square leave only its middle" {
+  square = [Mix.of(0, 0, 4), Mix.of(2, 0, 2), Mix.of(2, 2, 0), Mix.of(0, 2, 2)]
+  expect safe_area(proposed(square), 1).corners == [Mix.of(1, 1, 2)]
+}
+
+test "a lone outlier has no pull" {
+  (low, high) = (Mix.of(5, 4, 1), Mix.of(7, 2, 1))
+  expect safe_area(proposed([low, high, Mix.of(0, 0, 1), low, high]), 1).corners == [low, high]
+}
+
+fn check_against_depth(spots: [Spot], liars: Size) {
+  area = safe_area(proposed(mixes_at(spots)), liars)
+  for point in all_spots() {
+    expect area.contains(point.mix()) == (depth(point, spots) > liars)
+  }
+}
+
+test "the safe area is what one liar can't account for" (spots: [Spot; 6]) {
+  check_against_depth(spots[..each(4..=6)], 1)
+}
+
+test "the safe area is what two liars can't account for" (spots: [Spot; 9]) {
+  check_against_depth(spots[..each(7..=9)], 2)
+}
