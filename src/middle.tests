@@ -1,0 +1,61 @@
+import random
+import ./mix { spread }
+import ./plain_geometry { Spot, mixes_at }
+import ./safe_area { Proposal, safe_area }
+
+expect rounds_needed(Fraction.of(1, 1)) == 0
+expect rounds_needed(Fraction.of(49, 100)) == 2
+expect rounds_needed(Fraction.of(48, 100)) == 3
+expect rounds_needed(Fraction.of(1, 100)) == 13
+
+test "the middle of a point, a segment and the whole triangle" {
+  (a, b, c) = (Mix.of(1, 0, 0), Mix.of(0, 1, 0), Mix.of(0, 0, 1))
+  expect simple_middle(Polygon.around([Mix.of(1, 10, 1000)])) == Mix.of(1, 10, 1000)
+  expect simple_middle(Polygon.around([a, b])) == Mix.of(1, 1, 0)
+  expect simple_middle(Polygon.around([a, b, c])) == Mix.of(1, 1, 1)
+}
+
+test "a roomy area gives whole percentages" {
+  area = Polygon.around([Mix.of(997, 1, 3), Mix.of(5, 1009, 7), Mix.of(11, 13, 1013)])
+  expect simple_middle(area) == Mix.of(34, 33, 33)
+}
+
+test "the middle is in the area, and central" (first: Spot, rest: List<Spot>) {
+  area = Polygon.around(mixes_at(rest + [first]))
+  for mix in [exact_middle(area.corners), simple_middle(area)] {
+    expect area.contains(mix) and is_central(mix, area)
+  }
+}
+
+test "the exact middle favors no source" (spots: [Spot; 5]) {
+  turned = spots.map(spot => rotated(spot.mix()))
+  expect exact_middle(turned) == rotated(exact_middle(mixes_at(spots)))
+}
+
+fn rotated(mix: Mix) -> Mix {
+  Mix.of_ratio(Vector { x: mix.parts.y, y: mix.parts.z, z: mix.parts.x })
+}
+
+fn random_mix(edit rng: random.Rng) -> Mix {
+  Mix.of(rng.between(1, 1000), rng.between(1, 1000), rng.between(1, 1000))
+}
+
+// The most varied views that two liars allow: each node misses a different proposal in each round.
+test "each round shrinks the spread, and the digits don't run away" {
+  var rng = random.new(each(0..6))
+  var honest = List.filled_by(7, _ => random_mix(edit rng))
+  for _ in 0..13 {
+    mixes = honest + [random_mix(edit rng), random_mix(edit rng)]
+    proposals = List.filled_by(9, author => Proposal { author, mix: mixes[author] })
+    next = List.filled_by(7, missed => {
+      simple_middle(safe_area(proposals.filter(proposal => proposal.author != missed), 2))
+    })
+
+    expect not spread(next).exceeds(spread(honest).mul(Fraction.of(7, 10)))
+    expect next.all(mix => Polygon.around(honest).contains(mix))
+
+    // An area that's only a segment can't be rounded in, and a few in a row reach 1,100 bits.
+    expect next.all(mix => mix.parts.sum().magnitude.bit_length() < 2000)
+    honest = next
+  }
+}
