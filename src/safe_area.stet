@@ -1,9 +1,8 @@
 // The mixes that a node can trust, given that some of the proposals that it holds may be lies.
+import ./group { NodeId }
 import ./mix { Mix }
 import ./polygon { Polygon }
 
-// A node's position in its group, from 0.
-pub type NodeId = Size
 pub data Proposal { author: NodeId, mix: Mix }
 
 pub fn polygon_of(proposals: [Proposal]) -> Polygon {
