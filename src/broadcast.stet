@@ -1,0 +1,65 @@
+// One node's part in Bracha's reliable broadcast of one proposal. If any honest node accepts a mix,
+// they all accept that mix in the end, and if the author is honest, it's the one that it proposed.
+import ./group { Group, NodeId }
+import ./mix { Mix }
+
+pub type Phase =
+  | propose  // "This is my mix."
+  | echo     // "This is what the author told me."
+  | ready    // "No honest node will be ready for any other."
+
+pub type Broadcast {
+  group: Group,
+  author: NodeId,
+  // Each node's first vote of that kind.
+  echoes: List<Mix?>,
+  readies: List<Mix?>,
+  has_echoed: Bool = false,
+  is_ready: Bool = false,
+  pub readonly accepted: Mix? = none,
+}
+
+pub fn Broadcast.new(group: Group, author: NodeId) -> Broadcast {
+  Broadcast {
+    group,
+    author,
+    echoes: List.filled(group.size, none),
+    readies: List.filled(group.size, none),
+  }
+}
+
+// Returns the phase, if any, in which this node has to pass the mix on to everyone.
+pub fn Broadcast.hear(edit self, sender: NodeId, phase: Phase, mix: Mix) -> Phase? {
+  require sender < @group.size
+
+  match phase {
+    :propose => {
+      if sender != @author or @has_echoed { return none }
+      @has_echoed = true
+      return :echo
+    }
+    :echo => {
+      if @is_ready { return none }
+
+      // Two quorums share an honest node, which echoes only one mix.
+      if vote(edit @echoes, sender, mix) < @group.quorum() { return none }
+    }
+    :ready => {
+      if @accepted is not none { return none }
+
+      // Enough of these votes are honest that every other node will join them.
+      votes = vote(edit @readies, sender, mix)
+      if votes > 2 * @group.liars { @accepted = mix }
+      if @is_ready or votes <= @group.liars { return none }
+    }
+  }
+
+  @is_ready = true
+  :ready
+}
+
+// Records the vote unless the voter has one already, and returns how many the mix has.
+fn vote(edit votes: List<Mix?>, voter: NodeId, mix: Mix) -> Int {
+  if votes[voter] is none { votes[voter] = mix }
+  votes.count(cast => cast == mix)
+}
