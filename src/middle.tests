@@ -28,12 +28,8 @@ test "the middle is in the area, and central" (first: Spot, rest: List<Spot>) {
 }
 
 test "the exact middle favors no source" (spots: [Spot; 5]) {
-  turned = spots.map(spot => rotated(spot.mix()))
-  expect exact_middle(turned) == rotated(exact_middle(mixes_at(spots)))
-}
-
-fn rotated(mix: Mix) -> Mix {
-  Mix.of_ratio(Vector { x: mix.parts.y, y: mix.parts.z, z: mix.parts.x })
+  turned = spots.map(spot => spot.mix().rotated())
+  expect exact_middle(turned) == exact_middle(mixes_at(spots)).rotated()
 }
 
 fn random_mix(edit rng: random.Rng) -> Mix {

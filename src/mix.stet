@@ -62,6 +62,11 @@ pub fn Mix.compare(self, other: Mix, source: Source) -> Int {
   @part(source).mul(other.parts.sum()).compare(other.part(source).mul(@parts.sum()))
 }
 
+// Gives each source the next one's share.
+pub fn Mix.rotated(self) -> Mix {
+  Mix.of_ratio(Vector { x: @parts.y, y: @parts.z, z: @parts.x })
+}
+
 pub fn Mix.percentages(self) -> Text {
   "({Source.all.map(source => @share(source).percent()).join(", ")})"
 }
