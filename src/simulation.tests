@@ -1,0 +1,114 @@
+import ./fraction { Fraction }
+import ./middle { rounds_needed }
+import ./mix { spread }
+import ./plain_geometry { Spot }
+import ./polygon { Polygon }
+
+fn honest(mixes: [Mix]) -> List<Planner> { mixes.map(mix => Planner { mix }) }
+
+fn four_plans() -> List<Planner> {
+  honest([Mix.of(6, 3, 1), Mix.of(2, 6, 2), Mix.of(3, 2, 5), Mix.of(5, 1, 4)])
+}
+
+fn liar(lie: Lie) -> Planner { Planner { mix: Mix.of(0, 0, 1), lie } }
+
+test "a council is refused if it's too small, or has more liars than stated" {
+  expect Council(four_plans(), 1) fails :too_few_nodes
+  expect Council([], 0) fails :too_few_nodes
+  expect Council(four_plans() + [liar(:silent), liar(:forger)], 1) fails :too_many_liars
+}
+
+// Runs the council, checks the rules in NOTES.md at each round, and returns the last honest mixes.
+fn checked_run(council: Council, tolerance: Fraction, delays: Delays, seed: Int) -> List<Mix> {
+  (ids, rounds) = (council.honest_ids(), rounds_needed(tolerance))
+  nodes = council.run(rounds, delays, seed).nodes
+  var mixes = ids.map(id => council.planners[id].mix)
+  supported = Polygon.around(mixes)
+  for round in 0..rounds {
+    moves = ids.map(id => nodes[id].moves[round])
+    var heard = Map.of_pairs(List.filled_by(ids.size, at => (ids[at], mixes[at])))
+    for move in moves {
+      expect supported.contains(move.mix)
+      for proposal in move.view {
+        expect heard.get_or_insert(proposal.author, proposal.mix) == proposal.mix
+      }
+
+      for other in moves {
+        expect move.view.count(proposal => other.view.has(proposal)) >= council.group.quorum()
+      }
+    }
+
+    next = moves.map(move => move.mix)
+    expect not spread(next).exceeds(spread(mixes).mul(Fraction.of(7, 10)))
+    mixes = next
+  }
+
+  expect mixes == ids.map(id => nodes[id].mix)
+  expect not spread(mixes).exceeds(tolerance)
+  mixes
+}
+
+// The first spots are the liars', and the seed shuffles the seats.
+fn seated(spots: [Spot], lies: [Lie?], seed: Int) -> Council {
+  var planners = List.filled_by(spots.size, at => Planner { mix: spots[at].mix() })
+  for at, lie in lies { planners[at].lie = lie }
+  var rng = random.new(seed)
+  rng.shuffle(edit planners)
+  Council(planners, lies.size)
+}
+
+test "the rules hold with one liar" (
+  spots: [Spot; 6],
+  lie: Lie?,
+  delays: Delays,
+  seed: Int,
+  is_smallest: Bool,
+) {
+  set_time_limit(120s)
+  council = seated(spots[..if is_smallest { 5 } else { 6 }], [lie], seed)
+  _ = checked_run(council, Fraction.of(1, 10), delays, seed)
+}
+
+test "the rules hold with two liars" (
+  spots: [Spot; 9],
+  lies: [Lie?; 2],
+  delays: Delays,
+  seed: Int,
+) {
+  set_time_limit(120s)
+  _ = checked_run(seated(spots, lies, seed), Fraction.of(1, 2), delays, seed)
+}
+
+test "every kind of liar on every network, to a millionth" {
+  council = Council(four_plans() + [liar(each(Lie.all))], 1)
+  _ = checked_run(council, Fraction.of(1, 1_000_000), each(Delays.all), 1)
+}
+
+test "a hostile network keeps the nodes apart for a while" {
+  council = Council(four_plans() + [liar(:stubborn)], 1)
+  expect any seed in 0..4 {
+    spread(checked_run(council, Fraction.of(1, 10), :hostile, seed)).exceeds(Fraction.of(0, 1))
+  }
+}
+
+test "nodes that already agree can't be moved" (lie: Lie, delays: Delays, seed: Int) {
+  agreed = List.filled(4, Mix.of(1, 2, 4))
+  council = Council(honest(agreed) + [liar(lie)], 1)
+  expect checked_run(council, Fraction.of(1, 2), delays, seed) == agreed
+}
+
+test "if no honest plan uses desalination, no final mix does" (
+  lie: Lie,
+  delays: Delays,
+  seed: Int,
+) {
+  plans = honest([Mix.of(1, 0, 0), Mix.of(0, 1, 0), Mix.of(1, 2, 0), Mix.of(6, 1, 0)])
+  for mix in checked_run(Council(plans + [liar(lie)], 1), Fraction.of(1, 2), delays, seed) {
+    expect mix.share(:desalination) == Fraction.of(0, 1)
+  }
+}
+
+test "a lone node with no liars keeps its plan" {
+  plan = [Mix.of(1, 2, 4)]
+  expect checked_run(Council(honest(plan), 0), Fraction.of(1, 100), each(Delays.all), 1) == plan
+}
