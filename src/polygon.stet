@@ -70,7 +70,7 @@ fn is_on_segment(point: Vector, a: Vector, b: Vector) -> Bool {
 
 // Returns none if the polygons share no point. Each corner of the answer is a corner of one of
 // them, or a place where their sides cross, which is as true of segments and points as of the rest.
-pub fn Polygon.intersect(self, other: Polygon) -> Polygon? {
+pub fn Polygon.intersect(take self, other: Polygon) -> Polygon? {
   if @corners.all(corner => other.contains(corner)) { return self }
 
   candidates = @corners + other.corners + @crossings(other)
