@@ -22,8 +22,9 @@ data Options {
   proposals: Proposals,
   liars: Size = 1,             // how many liars the nodes allow for
   tolerance: Text = "1%",      // how far the final mixes may differ in any share
-  network: Delays = :jittery,  // how messages are delayed
+  network: Delays = :hostile,  // how messages are delayed
   seed: Int = 1,               // decides the delays and the forgeries
+  exact: Bool,                 // print the polygons in fractions, not percentages
 }
 
 Options is cli.Cli {
@@ -86,9 +87,14 @@ fn run(options: Options) {
   council = parse_council(options.proposals, options.liars)
   tolerance = parse_tolerance(options.tolerance)
   rounds = rounds_needed(tolerance)
-  Console.print(report.opening(council, rounds, tolerance))
+  notation: report.Notation = if options.exact { :fractions } else { :percentages }
+  Console.print(report.opening(council, rounds, tolerance, notation))
 
   outcome = council.run(rounds, options.network, options.seed)
+  for round in 0..rounds {
+    Console.print(report.polygons(council, outcome, round, notation))
+  }
+
   Console.print(report.closing(council, outcome))
 }
 

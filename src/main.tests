@@ -19,6 +19,24 @@ test "two camps meet halfway, and the liar has no pull" with scenarios {
   })
 }
 
+// The polygons in this file were checked by hand.
+const two_camps: Str = embed "../test/two_camps.out"
+
+test "nodes that heard different proposals each show their polygons" with scenarios {
+  with_tool(() => {
+    expect run_command("1,0,0 1,0,0 0,1,0 0,1,0 stubborn:0,0,1 --tolerance 0.7 --exact")
+      == CommandResult { stdout: two_camps }
+  })
+}
+
+test "every round is printed, in percentages by default" with scenarios {
+  with_tool(() => {
+    printed = run_command("{four_plans} stubborn:0,0,1").stdout
+    expect printed.count("\nRound ") == 13
+    expect printed.contains("    without 4       (0%, 0%, 100%) (60%, 30%, 10%) (20%, 60%, 20%)\n")
+  })
+}
+
 test "a group that's too small is refused" with scenarios {
   with_tool(() => {
     expect run_command(four_plans) == refusal("allowing for 1 liar takes at least 5 nodes, not 4")
