@@ -3,9 +3,12 @@ import big { Integer }
 
 // Always in lowest terms, so `==` compares values.
 pub type Fraction { pub readonly numerator: Integer, pub readonly denominator: Integer }
+  claim @denominator.value() > 0
 
 pub fn Fraction.new(numerator: Integer, denominator: Integer) -> Fraction {
   require denominator.sign() > 0
+  claim result.numerator.value() * denominator.value()
+    == numerator.value() * result.denominator.value()
 
   divisor = gcd(numerator, denominator)
   Fraction {
@@ -78,9 +81,15 @@ pub Fraction is Shown {
   }
 }
 
-pub fn gcd(a: Integer, b: Integer) -> Integer { a.magnitude.gcd(b.magnitude).to_integer() }
+pub fn gcd(a: Integer, b: Integer) -> Integer {
+  claim result.value() >= 0
+
+  a.magnitude.gcd(b.magnitude).to_integer()
+}
 
 pub fn divide_exactly(number: Integer, divisor: Integer) -> Integer {
+  claim divisor.value() != 0 and result.value() * divisor.value() == number.value()
+
   division = number.div_rem_floor(divisor) else panic("the divisor is 0")
   if not division.remainder.is_zero() { panic("the divisor leaves a remainder") }
   division.quotient

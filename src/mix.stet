@@ -9,6 +9,8 @@ pub type Source = reservoirs | groundwater | desalination
 // parts. So the shares can't fail to add up to one. The ratio is in lowest terms, so `==` compares
 // values. It's frozen because every message and vote holds a copy.
 pub type Mix { pub readonly parts: Frozen<Vector> }
+  claim @parts.x.value() >= 0 and @parts.y.value() >= 0 and @parts.z.value() >= 0
+  claim @parts.total() > 0
 
 pub type MixError = not_three_shares | not_a_share | wrong_total(Fraction)
 
@@ -49,6 +51,39 @@ fn parse_share(text: Str) -> Fraction { Fraction.parse(text.trim()) else fail Mi
 
 pub fn Mix.share(self, source: Source) -> Fraction { Fraction(@part(source), @parts.sum()) }
 
+fn Mix.shares(self) -> [Fraction; 3] {
+  // The shares that are printed are never negative, and add up to exactly one.
+  claim is_whole(result[0], result[1], result[2])
+
+  shares = [@share(:reservoirs), @share(:groundwater), @share(:desalination)]
+  proof parts_make_whole(self, shares[0], shares[1], shares[2])
+  shares
+}
+
+proof fn parts_make_whole(mix: Mix, first: Fraction, second: Fraction, third: Fraction) {
+  require first.numerator.value() * mix.parts.total()
+    == mix.parts.x.value() * first.denominator.value()
+  require second.numerator.value() * mix.parts.total()
+    == mix.parts.y.value() * second.denominator.value()
+  require third.numerator.value() * mix.parts.total()
+    == mix.parts.z.value() * third.denominator.value()
+  claim is_whole(first, second, third)
+
+  (a, b, c) = (first.numerator.value(), second.numerator.value(), third.numerator.value())
+  (p, q, r) = (first.denominator.value(), second.denominator.value(), third.denominator.value())
+  total = mix.parts.total()
+  big.multiply_both_sides(q * r, a * total, mix.parts.x.value() * p)
+  big.multiply_both_sides(p * r, b * total, mix.parts.y.value() * q)
+  big.multiply_both_sides(p * q, c * total, mix.parts.z.value() * r)
+  prove (a * q * r + b * p * r + c * p * q) * total == p * q * r * total
+}
+
+spec fn is_whole(first: Fraction, second: Fraction, third: Fraction) -> Bool {
+  (a, b, c) = (first.numerator.value(), second.numerator.value(), third.numerator.value())
+  (p, q, r) = (first.denominator.value(), second.denominator.value(), third.denominator.value())
+  a >= 0 and b >= 0 and c >= 0 and a * q * r + b * p * r + c * p * q == p * q * r
+}
+
 fn Mix.part(self, source: Source) -> read Integer {
   match source {
     :reservoirs => @parts.x
@@ -67,14 +102,10 @@ pub fn Mix.rotated(self) -> Mix {
   Mix.of_ratio(Vector { x: @parts.y, y: @parts.z, z: @parts.x })
 }
 
-pub fn Mix.percentages(self) -> Text {
-  "({Source.all.map(source => @share(source).percent()).join(", ")})"
-}
+pub fn Mix.percentages(self) -> Text { "({@shares().map(share => share.percent()).join(", ")})" }
 
 pub Mix is Shown {
-  fn text(self) -> Text {
-    "({Source.all.map(source => "{@share(source)}").join(", ")})"
-  }
+  fn text(self) -> Text { "({@shares().map(share => "{share}").join(", ")})" }
 }
 
 // The least and the most that some mixes take from one source.

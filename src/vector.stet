@@ -7,7 +7,13 @@ pub fn Vector.of(x: Int, y: Int, z: Int) -> Vector {
   Vector { x: Integer.from_int(x), y: Integer.from_int(y), z: Integer.from_int(z) }
 }
 
-pub fn Vector.sum(self) -> Integer { @x.add(@y).add(@z) }
+pub spec fn Vector.total(self) -> Int { @x.value() + @y.value() + @z.value() }
+
+pub fn Vector.sum(self) -> Integer {
+  claim result.value() == @total()
+
+  @x.add(@y).add(@z)
+}
 
 pub fn Vector.add(self, other: Vector) -> Vector {
   Vector { x: @x.add(other.x), y: @y.add(other.y), z: @z.add(other.z) }
