@@ -1,7 +1,7 @@
 // A water supply mix: the shares of reservoirs, groundwater and desalination.
 import big { Integer }
 import ./fraction { Fraction, divide_exactly, gcd }
-import ./vector { Vector }
+import ./vector { Limit, Vector }
 
 pub type Source = reservoirs | groundwater | desalination
 
@@ -11,6 +11,12 @@ pub type Source = reservoirs | groundwater | desalination
 pub type Mix { pub readonly parts: Frozen<Vector> }
   claim @parts.x.value() >= 0 and @parts.y.value() >= 0 and @parts.z.value() >= 0
   claim @parts.total() > 0
+
+pub spec fn Mix.meets(self, limit: Limit) -> Bool { @parts.slack(limit) >= 0 }
+
+pub spec fn all_meet(mixes: [Mix], limit: Limit) -> Bool {
+  every mix in mixes { mix.meets(limit) }
+}
 
 pub type MixError = not_three_shares | not_a_share | wrong_total(Fraction)
 

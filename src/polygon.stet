@@ -1,7 +1,7 @@
 // Convex polygons of mixes. A mix is a point in a plane, with reservoirs across and groundwater up.
 // The geometry works on a mix's whole-number parts, as homogeneous coordinates, so it never rounds.
-import ./mix { Mix }
-import ./vector { Vector, turn }
+import ./mix { Mix, all_meet }
+import ./vector { Limit, Vector, cramers_rule, determinant, turn }
 
 // A polygon may be as thin as a segment or a single point. Its corners go counterclockwise from the
 // lowest of the leftmost, and no three are in line, so `==` compares shapes.
@@ -10,12 +10,17 @@ pub type Polygon { pub readonly corners: List<Mix> } where corners.size > 0
 // Returns the smallest polygon that holds all the mixes, by Andrew's monotone chain.
 pub fn Polygon.around(mixes: [Mix]) -> Polygon {
   require mixes.size > 0
+  claim every corner in result.corners { mixes.has(corner) }
 
   var sorted = copy mixes
   sorted.sort_with(is_before)
+  prove every mix in sorted { mixes.has(mix) }
   sorted.dedup()
+  prove every mix in sorted { mixes.has(mix) }
   if sorted.size == 1 { return Polygon { corners: sorted } }
-  Polygon { corners: half_hull(sorted) + half_hull(sorted.reversed()) }
+  backward = sorted.reversed()
+  prove every mix in backward { mixes.has(mix) }
+  Polygon { corners: half_hull(sorted) + half_hull(backward) }
 }
 
 fn is_before(a: Mix, b: Mix) -> Bool {
@@ -25,6 +30,8 @@ fn is_before(a: Mix, b: Mix) -> Bool {
 
 // Leaves out the last corner, where the other half begins.
 fn half_hull(sorted: [Mix]) -> List<Mix> {
+  claim every corner in result { sorted.has(corner) }
+
   var chain = List<Mix>()
   for mix in sorted {
     while chain.size >= 2
@@ -41,6 +48,10 @@ fn half_hull(sorted: [Mix]) -> List<Mix> {
 
 // A mix on the boundary counts as inside.
 pub fn Polygon.contains(self, mix: Mix) -> Bool {
+  claim every limit: Limit {
+    if result and all_meet(@corners, limit) { mix.meets(limit) }
+  }
+
   if @corners.has(mix) { return true }
   first = @corners[0]
   if @corners.size == 2 {
@@ -59,18 +70,39 @@ pub fn Polygon.contains(self, mix: Mix) -> Bool {
 // By Cramer's rule, the last three turns are the signs of the weights that blend the corners into
 // the point.
 fn is_in_triangle(point: Vector, a: Vector, b: Vector, c: Vector) -> Bool {
+  claim every limit: Limit {
+    if result
+        and a.slack(limit) >= 0
+        and b.slack(limit) >= 0
+        and (c.slack(limit) >= 0 or determinant(a, b, point) == 0) {
+      point.slack(limit) >= 0
+    }
+  } by {
+    cramers_rule(point, a, b, c, limit)
+  }
+
   turn(a, b, c) > 0 and turn(point, b, c) >= 0 and turn(a, point, c) >= 0 and turn(a, b, point) >= 0
 }
 
 // A segment is the side of a triangle on which the third corner has no weight. Any third corner
 // that's out of line will do, and the cross product always is.
 fn is_on_segment(point: Vector, a: Vector, b: Vector) -> Bool {
+  claim every limit: Limit {
+    if result and a.slack(limit) >= 0 and b.slack(limit) >= 0 { point.slack(limit) >= 0 }
+  }
+
   turn(a, b, point) == 0 and is_in_triangle(point, a, b, a.cross(b))
 }
 
 // Returns none if the polygons share no point. Each corner of the answer is a corner of one of
 // them, or a place where their sides cross, which is as true of segments and points as of the rest.
 pub fn Polygon.intersect(take self, other: Polygon) -> Polygon? {
+  claim every limit: Limit {
+    if result is some(both) and (all_meet(old @corners, limit) or all_meet(other.corners, limit)) {
+      all_meet(both.corners, limit)
+    }
+  }
+
   if @corners.all(corner => other.contains(corner)) { return self }
 
   candidates = @corners + other.corners + @crossings(other)

@@ -1,16 +1,32 @@
 // The mixes that a node can trust, given that some of the proposals that it holds may be lies.
 import ./group { NodeId }
-import ./mix { Mix }
+import ./mix { Mix, all_meet }
 import ./polygon { Polygon }
+import ./vector { Limit }
 
 pub data Proposal { author: NodeId, mix: Mix }
 
+// How many of the proposals break the limit.
+pub spec fn breaking(proposals: [Proposal], limit: Limit) -> Int {
+  proposals.count(proposal => not proposal.mix.meets(limit))
+}
+
 pub fn polygon_of(proposals: [Proposal]) -> Polygon {
+  claim every limit: Limit {
+    if breaking(proposals, limit) == 0 { all_meet(result.corners, limit) }
+  }
+
   Polygon.around(proposals.map(proposal => proposal.mix))
 }
 
 // Returns what's left by each way of omitting `count` of the proposals.
 pub fn omitting(proposals: [Proposal], count: Size) -> List<List<Proposal>> {
+  claim every limit: Limit {
+    if breaking(proposals, limit) <= count <= proposals.size {
+      any kept in result { breaking(kept, limit) == 0 }
+    }
+  }
+
   if count > proposals.size { return [] }
   if count == 0 { return [copy proposals] }
 
@@ -23,8 +39,20 @@ pub fn omitting(proposals: [Proposal], count: Size) -> List<List<Proposal>> {
 pub fn safe_area(proposals: [Proposal], liars: Size) -> Polygon {
   require proposals.size > 3 * liars
 
+  // It takes more proposals than there are liars to pull any part of the area past a limit.
+  claim every limit: Limit {
+    if breaking(proposals, limit) <= liars { all_meet(result.corners, limit) }
+  }
+
   var area = polygon_of(proposals)
-  for kept in omitting(proposals, liars) {
+  choices = omitting(proposals, liars)
+  for at, kept in choices {
+    invariant every limit: Limit {
+      every done in 0..at {
+        if breaking(choices[done], limit) == 0 { all_meet(area.corners, limit) }
+      }
+    }
+
     // Any three of the polygons share a proposal, so all of them share a point, by Helly's theorem.
     area = area.intersect(polygon_of(kept)) else panic("the safe area is never empty")
   }

@@ -24,10 +24,17 @@ pub fn Vector.scale(self, factor: Integer) -> Vector {
 }
 
 pub fn Vector.dot(self, other: Vector) -> Integer {
+  claim result.value()
+    == @x.value() * other.x.value() + @y.value() * other.y.value() + @z.value() * other.z.value()
+
   @x.mul(other.x).add(@y.mul(other.y)).add(@z.mul(other.z))
 }
 
 pub fn Vector.cross(self, other: Vector) -> Vector {
+  claim result.x.value() == @y.value() * other.z.value() - @z.value() * other.y.value()
+  claim result.y.value() == @z.value() * other.x.value() - @x.value() * other.z.value()
+  claim result.z.value() == @x.value() * other.y.value() - @y.value() * other.x.value()
+
   Vector {
     x: @y.mul(other.z).sub(@z.mul(other.y)),
     y: @z.mul(other.x).sub(@x.mul(other.z)),
@@ -37,4 +44,33 @@ pub fn Vector.cross(self, other: Vector) -> Vector {
 
 // Returns the sign of the determinant. For the parts of three mixes, that's 1 if the path through
 // them turns left, -1 if it turns right, and 0 if they're in line.
-pub fn turn(a: Vector, b: Vector, c: Vector) -> Int { a.cross(b).dot(c).sign() }
+pub fn turn(a: Vector, b: Vector, c: Vector) -> Int {
+  claim (result > 0) == (determinant(a, b, c) > 0) and (result < 0) == (determinant(a, b, c) < 0)
+
+  volume = a.cross(b).dot(c)
+  prove volume.value() == determinant(a, b, c)
+  volume.sign()
+}
+
+// A straight-line limit on mixes, such as "at most twice as much desalination as groundwater".
+// Since shares add up to one, every half-plane can be written this way. A mix is within the polygon
+// of some others exactly when it meets every limit that they all meet, which is how the claims say
+// it.
+pub spec data Limit { x: Int, y: Int, z: Int }
+
+pub spec fn Vector.slack(self, limit: Limit) -> Int {
+  limit.x * @x.value() + limit.y * @y.value() + limit.z * @z.value()
+}
+
+pub spec fn determinant(a: Vector, b: Vector, c: Vector) -> Int {
+  (a.y.value() * b.z.value() - a.z.value() * b.y.value()) * c.x.value()
+    + (a.z.value() * b.x.value() - a.x.value() * b.z.value()) * c.y.value()
+    + (a.x.value() * b.y.value() - a.y.value() * b.x.value()) * c.z.value()
+}
+
+pub proof fn cramers_rule(point: Vector, a: Vector, b: Vector, c: Vector, limit: Limit) {
+  claim determinant(a, b, c) * point.slack(limit)
+    == determinant(point, b, c) * a.slack(limit)
+      + determinant(a, point, c) * b.slack(limit)
+      + determinant(a, b, point) * c.slack(limit)
+}
