@@ -3,11 +3,13 @@
 // A node's new mix is *central*: in each share, it's at least 3/10 of the way in from both ends of
 // the area's range. Two honest nodes' areas share a point and lie among the last round's honest
 // mixes, so each round leaves at most 7/10 of the spread.
+part proofs/middle
+
 import big { Integer }
 import ./fraction { Fraction }
-import ./mix { Mix, Range, Source }
+import ./mix { Mix, Range, Source, all_meet }
 import ./polygon { Polygon }
-import ./vector { Vector }
+import ./vector { Limit, Vector }
 
 const margin = Fraction.of(3, 10)
 
@@ -27,6 +29,10 @@ pub fn rounds_needed(tolerance: Fraction) -> Size {
 // Returns a central mix of the area, in few digits if it can. The exact middle can have many times
 // the digits of the last round's mixes, which would compound from round to round.
 pub fn simple_middle(area: Polygon) -> Mix {
+  claim every limit: Limit {
+    if all_meet(area.corners, limit) { result.meets(limit) }
+  }
+
   middle = exact_middle(area.corners)
   var steps = Integer.from_int(100)
   while steps.compare(middle.parts.sum()) < 0 {
@@ -60,21 +66,43 @@ fn is_central(mix: Mix, area: Polygon) -> Bool {
 // two of the shares. In a plane such a center is inside the polygon, so the average is too, and
 // it's at least a third of the way into each range.
 fn exact_middle(corners: [Mix]) -> Mix {
-  points = with_equal_sums(corners)
-  ends = Vector {
-    x: sum_of_extremes(points.map(point => point.x)),
-    y: sum_of_extremes(points.map(point => point.y)),
-    z: sum_of_extremes(points.map(point => point.z)),
+  claim every limit: Limit {
+    if all_meet(corners, limit) { result.meets(limit) }
   }
 
+  points = with_equal_sums(corners)
+  (xs, ys, zs) =
+    (points.map(point => point.x), points.map(point => point.y), points.map(point => point.z))
+  ends = Vector { x: sum_of_extremes(xs), y: sum_of_extremes(ys), z: sum_of_extremes(zs) }
   shortfall = points[0].sum().mul_int(2).sub(ends.sum())
-  Mix.of_ratio(ends.scale(Integer.from_int(3)).add(Vector.of(1, 1, 1).scale(shortfall)))
+  middle = ends.scale(Integer.from_int(3)).add(Vector.of(1, 1, 1).scale(shortfall))
+  prove every limit: Limit {
+    if all_meet(corners, limit) { middle.slack(limit) >= 0 }
+  } by {
+    middle_meets(points, xs, ys, zs, ends, middle, limit)
+  }
+
+  Mix.of_ratio(middle)
 }
 
 // Puts the mixes over a common denominator.
 fn with_equal_sums(mixes: [Mix]) -> List<Vector> {
+  claim every point in result { point.total() == result[0].total() }
+  claim every limit: Limit {
+    if all_meet(mixes, limit) {
+      every point in result { point.slack(limit) >= 0 }
+    }
+  }
+
   var points = List<Vector>(), sum = Integer.from_int(1)
   for mix in mixes {
+    invariant sum.value() > 0 and every point in points { point.total() == sum.value() }
+    invariant every limit: Limit {
+      if all_meet(mixes, limit) {
+        every point in points { point.slack(limit) >= 0 }
+      }
+    }
+
     factor = mix.parts.sum()
     points = points.map(point => point.scale(factor))
     points.push(mix.parts.scale(sum))
@@ -85,8 +113,13 @@ fn with_equal_sums(mixes: [Mix]) -> List<Vector> {
 }
 
 fn sum_of_extremes(numbers: [Integer]) -> Integer {
+  claim is_sum_of_extremes(numbers, result.value())
+
   var low = numbers[0], high = numbers[0]
-  for number in numbers {
+  for at, number in numbers {
+    invariant numbers.has(low) and numbers.has(high)
+    invariant every seen in numbers[..at] { low.value() <= seen.value() <= high.value() }
+
     if number.compare(low) < 0 { low = number }
     if number.compare(high) > 0 { high = number }
   }

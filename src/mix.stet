@@ -22,6 +22,9 @@ pub type MixError = not_three_shares | not_a_share | wrong_total(Fraction)
 
 pub fn Mix.of_ratio(parts: Vector) -> Mix {
   require parts.x.sign() >= 0, parts.y.sign() >= 0, parts.z.sign() >= 0, parts.sum().sign() > 0
+  claim every limit: Limit {
+    if parts.slack(limit) >= 0 { result.meets(limit) }
+  }
 
   divisor = gcd(gcd(parts.x, parts.y), parts.z)
   Mix {

@@ -20,6 +20,9 @@ pub fn Vector.add(self, other: Vector) -> Vector {
 }
 
 pub fn Vector.scale(self, factor: Integer) -> Vector {
+  claim result.total() == @total() * factor.value()
+  claim every limit: Limit { result.slack(limit) == @slack(limit) * factor.value() }
+
   Vector { x: @x.mul(factor), y: @y.mul(factor), z: @z.mul(factor) }
 }
 
