@@ -2,6 +2,7 @@
 // they all accept that mix in the end, and if the author is honest, it's the one that it proposed.
 import ./group { Group, NodeId }
 import ./mix { Mix }
+import ./pact { Pact }
 
 pub type Phase =
   | propose  // "This is my mix."
@@ -9,8 +10,8 @@ pub type Phase =
   | ready    // "No honest node will be ready for any other."
 
 pub type Broadcast {
-  group: Group,
-  author: NodeId,
+  pub readonly group: Group,
+  pub readonly author: NodeId,
   // Each node's first vote of that kind.
   echoes: List<Mix?>,
   readies: List<Mix?>,
@@ -18,8 +19,24 @@ pub type Broadcast {
   is_ready: Bool = false,
   pub readonly accepted: Mix? = none,
 }
+  claim @echoes.size == @group.size and @readies.size == @group.size
+
+pub spec fn Broadcast.keeps(self, pact: Pact) -> Bool {
+  honest_votes_keep(@echoes, @author, pact)
+    and honest_votes_keep(@readies, @author, pact)
+    and (if @accepted is some(mix) { pact.allows(@author, mix) })
+}
+
+spec fn honest_votes_keep(votes: [Mix?], author: NodeId, pact: Pact) -> Bool {
+  every voter, cast in votes {
+    if pact.trusts(voter) and cast is some(mix) { pact.allows(author, mix) }
+  }
+}
 
 pub fn Broadcast.new(group: Group, author: NodeId) -> Broadcast {
+  claim result.group == group and result.author == author
+  claim every pact: Pact { result.keeps(pact) }
+
   Broadcast {
     group,
     author,
@@ -31,6 +48,14 @@ pub fn Broadcast.new(group: Group, author: NodeId) -> Broadcast {
 // Returns the phase, if any, in which this node has to pass the mix on to everyone.
 pub fn Broadcast.hear(edit self, sender: NodeId, phase: Phase, mix: Mix) -> Phase? {
   require sender < @group.size
+  claim @group == old @group and @author == old @author
+  claim every pact: Pact {
+    if pact.fits(@group)
+        and (old self).keeps(pact)
+        and (not pact.trusts(sender) or pact.allows(@author, mix)) {
+      @keeps(pact) and (result is none or pact.allows(@author, mix))
+    }
+  }
 
   match phase {
     :propose => {
@@ -60,6 +85,29 @@ pub fn Broadcast.hear(edit self, sender: NodeId, phase: Phase, mix: Mix) -> Phas
 
 // Records the vote unless the voter has one already, and returns how many the mix has.
 fn vote(edit votes: List<Mix?>, voter: NodeId, mix: Mix) -> Int {
+  claim votes.size == old votes.size
+  claim every at, cast in votes { cast == (old votes)[at] or (at == voter and cast == mix) }
+
+  // If the mix has more votes than there are liars, one of them is honest.
+  claim every pact: Pact {
+    if pact.is_liar.size == votes.size and result > pact.is_liar.count(lies => lies) {
+      any at in 0..votes.size { pact.trusts(at) and votes[at] == mix }
+    }
+  } by {
+    outvotes_liars(votes, mix, pact.is_liar)
+  }
+
   if votes[voter] is none { votes[voter] = mix }
   votes.count(cast => cast == mix)
+}
+
+proof fn outvotes_liars(votes: [Mix?], mix: Mix, is_liar: [Bool]) {
+  require votes.size == is_liar.size
+  claim if votes.count(cast => cast == mix) > is_liar.count(lies => lies) {
+    any at in 0..votes.size { not is_liar[at] and votes[at] == mix }
+  }
+
+  if votes.size > 0 {
+    outvotes_liars(votes[..votes.size - 1], mix, is_liar[..votes.size - 1])
+  }
 }

@@ -7,20 +7,36 @@
 import ./broadcast { Broadcast, Phase }
 import ./group { Group, NodeId }
 import ./mix { Mix }
-import ./safe_area { Proposal }
+import ./pact { Pact }
+import ./safe_area { Proposal, breaking }
 
 // For each node, whether the reporter had accepted its proposal.
 pub type Report = List<Bool>
 pub type Statement = relay(Phase, Proposal) | report(Report)
 
 pub type Exchange {
-  group: Group,
+  pub readonly group: Group,
   broadcasts: List<Broadcast>,  // by author
   reports: List<Report?>,       // by reporter
   has_reported: Bool = false,
 }
+  claim @broadcasts.size == @group.size
+  claim every author, broadcast in @broadcasts {
+    broadcast.group == @group and broadcast.author == author
+  }
+
+pub spec fn Statement.keeps(self, pact: Pact) -> Bool {
+  if self is :relay(_, proposal) { pact.allows(proposal.author, proposal.mix) }
+}
+
+pub spec fn Exchange.keeps(self, pact: Pact) -> Bool {
+  every broadcast in @broadcasts { broadcast.keeps(pact) }
+}
 
 pub fn Exchange.new(group: Group) -> Exchange {
+  claim result.group == group
+  claim every pact: Pact { result.keeps(pact) }
+
   Exchange {
     group,
     broadcasts: List.filled_by(group.size, author => Broadcast(group, author)),
@@ -31,6 +47,14 @@ pub fn Exchange.new(group: Group) -> Exchange {
 // Returns what this node has to tell everyone. It ignores what no honest node would say.
 pub fn Exchange.hear(edit self, sender: NodeId, statement: Statement) -> List<Statement> {
   require sender < @group.size
+  claim @group == old @group
+  claim every pact: Pact {
+    if pact.fits(@group)
+        and (old self).keeps(pact)
+        and (not pact.trusts(sender) or statement.keeps(pact)) {
+      @keeps(pact) and every reply in result { reply.keeps(pact) }
+    }
+  }
 
   var replies = List<Statement>()
   match statement {
@@ -60,11 +84,23 @@ fn is_quorum(report: Report, group: Group) -> Bool {
 
 // Returns every proposal that has been accepted, once there are enough witnesses to act on them.
 pub fn Exchange.view(self) -> List<Proposal>? {
+  claim every pact: Pact {
+    if pact.fits(@group) and @keeps(pact) and result is some(view) {
+      breaking(view, pact.limit) <= @group.liars
+    }
+  }
+
   witnesses = @reports.count(report => report is some(listed) and @has_accepted_all(listed))
   if witnesses < @group.quorum() { return none }
 
   var proposals = List<Proposal>()
   for author, broadcast in @broadcasts {
+    invariant every pact: Pact {
+      if pact.fits(@group) and @keeps(pact) {
+        breaking(proposals, pact.limit) <= pact.is_liar[..author].count(lies => lies)
+      }
+    }
+
     if broadcast.accepted is some(mix) { proposals.push(Proposal { author, mix }) }
   }
 
