@@ -3,6 +3,7 @@
 import random
 import ./group { NodeId }
 import ./node { Message }
+import ./pact { Pact }
 
 pub type Delays =
   | steady   // every message takes 10 ms
@@ -23,11 +24,25 @@ pub type Network {
   pub readonly sent: Size = 0,
 }
 
+pub spec fn Packet.keeps(self, pact: Pact) -> Bool {
+  not pact.trusts(@sender) or @message.statement.keeps(pact)
+}
+
+pub spec fn Network.keeps(self, pact: Pact) -> Bool {
+  every flight in @in_flight.items() { flight.packet.keeps(pact) }
+}
+
 pub fn Network.new(delays: Delays, take targets: List<NodeId>, rng: random.Rng) -> Network {
+  claim every pact: Pact { result.keeps(pact) }
+
   Network { delays, targets, rng, in_flight: Heap() }
 }
 
 pub fn Network.send(edit self, take packet: Packet) {
+  claim every pact: Pact {
+    if (old self).keeps(pact) and (old packet).keeps(pact) { @keeps(pact) }
+  }
+
   arrival_ms = @now_ms + @delay_ms(packet)
   @in_flight.push(Flight { arrival_ms, order: @sent, packet }, lands_before)
   @sent += 1
@@ -35,6 +50,12 @@ pub fn Network.send(edit self, take packet: Packet) {
 
 // Moves the clock on to the next arrival. Returns none once the network is quiet.
 pub fn Network.deliver(edit self) -> Packet? {
+  claim every pact: Pact {
+    if (old self).keeps(pact) {
+      @keeps(pact) and (if result is some(packet) { packet.keeps(pact) })
+    }
+  }
+
   flight = try @in_flight.pop(lands_before)
   @now_ms = flight.arrival_ms
   flight.packet

@@ -4,7 +4,9 @@ import ./group { Group, NodeId }
 import ./liar { Lie }
 import ./mix { Mix }
 import ./network { Delays, Network, Packet }
-import ./node { Message, Node }
+import ./node { Message, Node, all_keep }
+import ./pact { Pact }
+import ./vector { Limit }
 
 // A planner is honest if it has no lie.
 pub data Planner { mix: Mix, lie: Lie? = none }
@@ -17,12 +19,23 @@ pub type Refusal = too_few_nodes | too_many_liars
 
 // `liars` is how many the nodes are told to allow for. They aren't told who those are.
 pub fn Council.new(take planners: List<Planner>, liars: Size) -> Council {
+  // A group is refused exactly when it has four nodes or fewer for each stated liar, or more real
+  // liars than were stated.
+  claim fails
+    == (old planners.size <= 4 * liars
+      or (old planners).count(planner => planner.lie is not none) > liars)
+  claim if succeeds {
+    result.planners == old planners and result.group.liars == liars
+  }
+
   group = Group.of(planners.size, liars) else fail Refusal.too_few_nodes
   if planners.count(planner => planner.lie is not none) > liars { fail Refusal.too_many_liars }
   Council { group, planners }
 }
 
 pub fn Council.honest_ids(self) -> List<NodeId> {
+  claim every id in result { id < @planners.size and @planners[id].lie is none }
+
   var ids = List<NodeId>()
   for id, planner in @planners {
     if planner.lie is none { ids.push(id) }
@@ -31,18 +44,63 @@ pub fn Council.honest_ids(self) -> List<NodeId> {
   ids
 }
 
+spec fn Council.honest_proposals_meet(self, limit: Limit) -> Bool {
+  every planner in @planners {
+    if planner.lie is none { planner.mix.meets(limit) }
+  }
+}
+
+spec fn Council.pact(self, limit: Limit) -> Pact {
+  claim result.limit == limit and result.fits(@group)
+  claim every id, planner in @planners { result.trusts(id) == (planner.lie is none) }
+
+  Pact { limit, is_liar: @planners.map(planner => planner.lie is not none) }
+}
+
+spec fn honest_nodes_keep(nodes: [Node], pact: Pact) -> Bool {
+  every id, node in nodes {
+    if pact.trusts(id) { node.keeps(pact) }
+  }
+}
+
 // Has every node by its id, though a liar's says nothing about what it sent.
 pub data Outcome { nodes: List<Node>, messages: Size, elapsed_ms: Int }
 
 // Delivers messages until there are none left.
 pub fn Council.run(self, rounds: Size, delays: Delays, seed: Int) -> Outcome {
+  // An honest node's mix, after each round and at the end, lies within the polygon of the honest
+  // starting proposals: it meets every straight-line limit that they all meet.
+  claim result.nodes.size == @planners.size
+  claim every limit: Limit {
+    if @honest_proposals_meet(limit) {
+      every id, planner in @planners {
+        if planner.lie is none { result.nodes[id].has_met(limit) }
+      }
+    }
+  }
+
   var rng = random.stream(seed, 0)
   targets = rng.sample(@honest_ids(), @group.liars)
   var network = Network(delays, targets, random.stream(seed, 1))
   var nodes = List.filled_by(@group.size, id => Node(id, @group, rounds, @planners[id].mix))
-  for id, node in nodes { @send_to_all(id, node.propose(), edit network, edit rng) }
+  for id, node in nodes {
+    invariant every limit: Limit {
+      if @honest_proposals_meet(limit) {
+        honest_nodes_keep(nodes, @pact(limit)) and network.keeps(@pact(limit))
+      }
+    }
+
+    @send_to_all(id, node.propose(), edit network, edit rng)
+  }
 
   while network.deliver() is some(packet) {
+    invariant nodes.size == @group.size and every node in nodes { node.group == @group }
+    invariant every limit: Limit {
+      if @honest_proposals_meet(limit) {
+        honest_nodes_keep(nodes, @pact(limit)) and network.keeps(@pact(limit))
+      }
+    }
+
     replies = nodes[packet.receiver].receive(packet.sender, packet.message)
     @send_to_all(packet.receiver, replies, edit network, edit rng)
   }
@@ -58,6 +116,13 @@ fn Council.send_to_all(
   edit network: Network,
   edit rng: random.Rng,
 ) {
+  claim every limit: Limit {
+    if (old network).keeps(@pact(limit))
+        and (not @pact(limit).trusts(sender) or all_keep(messages, @pact(limit))) {
+      network.keeps(@pact(limit))
+    }
+  }
+
   planner = @planners[sender]
   for message in messages {
     for receiver in 0..@group.size {
