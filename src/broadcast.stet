@@ -93,21 +93,8 @@ fn vote(edit votes: List<Mix?>, voter: NodeId, mix: Mix) -> Int {
     if pact.is_liar.size == votes.size and result > pact.is_liar.count(lies => lies) {
       any at in 0..votes.size { pact.trusts(at) and votes[at] == mix }
     }
-  } by {
-    outvotes_liars(votes, mix, pact.is_liar)
   }
 
   if votes[voter] is none { votes[voter] = mix }
   votes.count(cast => cast == mix)
-}
-
-proof fn outvotes_liars(votes: [Mix?], mix: Mix, is_liar: [Bool]) {
-  require votes.size == is_liar.size
-  claim if votes.count(cast => cast == mix) > is_liar.count(lies => lies) {
-    any at in 0..votes.size { not is_liar[at] and votes[at] == mix }
-  }
-
-  if votes.size > 0 {
-    outvotes_liars(votes[..votes.size - 1], mix, is_liar[..votes.size - 1])
-  }
 }

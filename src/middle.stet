@@ -97,11 +97,6 @@ fn with_equal_sums(mixes: [Mix]) -> List<Vector> {
   var points = List<Vector>(), sum = Integer.from_int(1)
   for mix in mixes {
     invariant sum.value() > 0 and every point in points { point.total() == sum.value() }
-    invariant every limit: Limit {
-      if all_meet(mixes, limit) {
-        every point in points { point.slack(limit) >= 0 }
-      }
-    }
 
     factor = mix.parts.sum()
     points = points.map(point => point.scale(factor))

@@ -81,6 +81,8 @@ proof fn parts_make_whole(mix: Mix, first: Fraction, second: Fraction, third: Fr
   (a, b, c) = (first.numerator.value(), second.numerator.value(), third.numerator.value())
   (p, q, r) = (first.denominator.value(), second.denominator.value(), third.denominator.value())
   total = mix.parts.total()
+
+  // Puts each share over the common denominator, so that the three equations can be added.
   big.multiply_both_sides(q * r, a * total, mix.parts.x.value() * p)
   big.multiply_both_sides(p * r, b * total, mix.parts.y.value() * q)
   big.multiply_both_sides(p * q, c * total, mix.parts.z.value() * r)

@@ -83,15 +83,6 @@ pub fn Node.receive(edit self, sender: NodeId, message: Message) -> List<Message
 
   // Later rounds may be complete already, if this node has fallen behind.
   while not @is_finished() and @exchanges[@moves.size].view() is some(view) {
-    invariant @group == old @group
-    invariant every pact: Pact {
-      if pact.fits(@group)
-          and (old self).keeps(pact)
-          and (not pact.trusts(sender) or message.statement.keeps(pact)) {
-        @keeps(pact) and all_keep(replies, pact)
-      }
-    }
-
     @move(view)
     replies += @propose()
   }

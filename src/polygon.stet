@@ -14,13 +14,10 @@ pub fn Polygon.around(mixes: [Mix]) -> Polygon {
 
   var sorted = copy mixes
   sorted.sort_with(is_before)
-  prove every mix in sorted { mixes.has(mix) }
   sorted.dedup()
   prove every mix in sorted { mixes.has(mix) }
   if sorted.size == 1 { return Polygon { corners: sorted } }
-  backward = sorted.reversed()
-  prove every mix in backward { mixes.has(mix) }
-  Polygon { corners: half_hull(sorted) + half_hull(backward) }
+  Polygon { corners: half_hull(sorted) + half_hull(sorted.reversed()) }
 }
 
 fn is_before(a: Mix, b: Mix) -> Bool {

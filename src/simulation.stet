@@ -83,18 +83,9 @@ pub fn Council.run(self, rounds: Size, delays: Delays, seed: Int) -> Outcome {
   targets = rng.sample(@honest_ids(), @group.liars)
   var network = Network(delays, targets, random.stream(seed, 1))
   var nodes = List.filled_by(@group.size, id => Node(id, @group, rounds, @planners[id].mix))
-  for id, node in nodes {
-    invariant every limit: Limit {
-      if @honest_proposals_meet(limit) {
-        honest_nodes_keep(nodes, @pact(limit)) and network.keeps(@pact(limit))
-      }
-    }
-
-    @send_to_all(id, node.propose(), edit network, edit rng)
-  }
+  for id, node in nodes { @send_to_all(id, node.propose(), edit network, edit rng) }
 
   while network.deliver() is some(packet) {
-    invariant nodes.size == @group.size and every node in nodes { node.group == @group }
     invariant every limit: Limit {
       if @honest_proposals_meet(limit) {
         honest_nodes_keep(nodes, @pact(limit)) and network.keeps(@pact(limit))

@@ -10,24 +10,6 @@ spec fn is_sum_of_extremes(numbers: [Integer], ends: Int) -> Bool {
     })
 }
 
-// Returns the position of the extreme that makes `weight * number` least. Averaged with any other
-// number, it does no better than the midpoint.
-spec fn worst(numbers: [Integer], ends: Int, weight: Int) -> Int {
-  require is_sum_of_extremes(numbers, ends)
-  claim 0 <= result < numbers.size
-  claim every number in numbers {
-    weight * (numbers[result].value() + number.value()) <= weight * ends
-  }
-
-  found = if weight >= 0 {
-    numbers.find_where(low => every number in numbers { low.value() + number.value() <= ends })
-  } else {
-    numbers.find_where(high => every number in numbers { high.value() + number.value() >= ends })
-  }
-
-  found else 0
-}
-
 // If every point (u, v) has a * u + b * v + c >= 0, so does the center of their bounding box. It
 // does at least as well as the average of the point that's worst in u and the one that's worst in
 // v.
@@ -43,10 +25,6 @@ proof fn box_center_meets(
   require us.size == vs.size, is_sum_of_extremes(us, u_ends), is_sum_of_extremes(vs, v_ends)
   require every at in 0..us.size { a * us[at].value() + b * vs[at].value() + c >= 0 }
   claim a * u_ends + b * v_ends + 2 * c >= 0
-
-  (i, j) = (worst(us, u_ends, a), worst(vs, v_ends, b))
-  prove a * (us[i].value() + us[j].value()) <= a * u_ends
-  prove b * (vs[j].value() + vs[i].value()) <= b * v_ends
 }
 
 proof fn middle_meets(
