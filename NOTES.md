@@ -20,3 +20,15 @@
 6. A liar can't get two honest nodes to accept different mixes from it in one round, or put words
    in an honest node's mouth.
 7. The same command prints the same run.
+
+## Other rules that a user would notice
+- Shares that don't add up to exactly one are refused, never rescaled: write `1/3`, not `33%`.
+- Nodes are numbered from 1, in the order of their proposals.
+- The tolerance is above 0 and at most 1. The number of rounds follows from it alone, so all are run
+  and printed even if the nodes agree sooner, and a tolerance of 1 takes none.
+- Only honest nodes' polygons and final mixes are printed. Those that heard the same proposals in a
+  round share a paragraph.
+- A node rounds its new mix to whole percentages, or else to more places, if that keeps it in the
+  common area and near the middle. Desalination takes what the rounding leaves. An area that's only a
+  segment or a point seldom allows rounding, so a final fraction can have hundreds of digits.
+- A liar may sway where in the honest polygon the nodes end up, but never take them outside it.
