@@ -53,8 +53,8 @@ With one liar, 80 nodes take about 20 s.
 **Proved,** for every run that returns:
 - A mix's three shares are exact fractions, never negative, that add up to one.
 - An honest node's mix, after each round and at the end, lies within the polygon of the honest
-  starting proposals. The proof holds for any order of delivery and anything that the liars send,
-  not just the four kinds above. It relies on the network naming each message's true sender.
+  starting proposals. The part about a node's rules covers any order of delivery and anything that a
+  liar could send, so long as the network names each message's true sender.
 - A group is refused exactly when it has fewer than 4N + 1 nodes for N stated liars, or more than N
   real ones.
 
