@@ -1,6 +1,8 @@
 import random
 
-fn five() -> Group { Group.of(5, 1) else panic("five nodes allow one liar") }
+fn group_of(size: Size, liars: Size) -> Group { Group.of(size, liars) else panic("too few nodes") }
+
+fn five() -> Group { group_of(5, 1) }
 
 type Plan = wet | dry
 
@@ -33,17 +35,42 @@ test "a node joins two that are ready, and accepts at three" {
   expect broadcast.accepted == Plan.wet.mix()
 }
 
-type Honest = Int where 0 <= it <= 3
-const liar = 4
-data Sent { sender: NodeId, receiver: Honest, phase: Phase, plan: Plan }
+// Returns how many nodes have to vote for a mix in that phase before `is_done`.
+fn votes_needed(group: Group, phase: Phase, is_done: fn(Broadcast) -> Bool) -> Int? {
+  var broadcast = Broadcast(group, 0)
+  for sender in 0..group.size {
+    _ = broadcast.hear(sender, phase, Plan.wet.mix())
+    if is_done(broadcast) { return sender + 1 }
+  }
 
-// Delivers these messages and all that follow from them, in a random order.
-fn accepted_after(author: NodeId, take pending: List<Sent>, seed: Int) -> List<Mix?> {
-  var rng = random.new(seed), nodes = List.filled(4, Broadcast(five(), author))
+  none
+}
+
+// With five nodes, several wrong formulas give the same numbers as the right ones.
+test "the votes that it takes grow with the group and with its liars" {
+  (size, liars, echoes, to_join, to_accept) =
+    each((1, 0, 1, 1, 1), (3, 0, 3, 1, 1), (8, 1, 7, 2, 3), (9, 2, 7, 3, 5), (20, 3, 17, 4, 7))
+  group = group_of(size, liars)
+  expect votes_needed(group, :echo, node => node.is_ready) == echoes
+  expect votes_needed(group, :ready, node => node.is_ready) == to_join
+  expect votes_needed(group, :ready, node => node.accepted is not none) == to_accept
+}
+
+data Sent { sender: NodeId, receiver: NodeId, phase: Phase, plan: Plan }
+
+// Delivers these messages and all that follow from them, in the order that `choose` gives. The
+// honest nodes come first in the group, and all the rest are liars.
+fn accepted_after(
+  group: Group,
+  author: NodeId,
+  take pending: List<Sent>,
+  choose: fn([Sent]) -> Int,
+) -> List<Mix?> {
+  var nodes = List.filled(group.size - group.liars, Broadcast(group, author))
   while not pending.is_empty() {
-    sent = pending.swap_remove(rng.below(pending.size))
+    sent = pending.swap_remove(choose(pending))
     phase = nodes[sent.receiver].hear(sent.sender, sent.phase, sent.plan.mix()) else continue
-    for receiver in 0..4 {
+    for receiver in 0..nodes.size {
       pending.push(Sent { sender: sent.receiver, receiver, phase, plan: sent.plan })
     }
   }
@@ -51,25 +78,85 @@ fn accepted_after(author: NodeId, take pending: List<Sent>, seed: Int) -> List<M
   nodes.map(node => node.accepted)
 }
 
-// What the liar tells each honest node in each phase, if anything.
-data Lies { told: [Plan?; 12] }
+fn some_group() -> Group {
+  each(five(), group_of(8, 1), group_of(9, 2), group_of(12, 2))
+}
 
-fn Lies.sent(self) -> List<Sent> {
+// What each liar tells each honest node in each phase, if anything. A small group uses only some.
+data Lies { told: [Plan?; 60] }
+
+fn Lies.sent(self, group: Group) -> List<Sent> {
   var sent = List<Sent>()
-  for at, lie in @told {
+  honest = group.size - group.liars
+  for at, lie in @told[..group.liars * honest * 3] {
     plan = lie else continue
-    sent.push(Sent { sender: liar, receiver: at % 4, phase: Phase.all[at / 4], plan })
+    (sender, receiver) = (group.size - 1 - at / 3 / honest, at / 3 % honest)
+    sent.push(Sent { sender, receiver, phase: Phase.all[at % 3], plan })
   }
 
   sent
 }
 
 test "a lying author can't split the honest nodes" (lies: Lies, seed: Int) {
-  accepted = accepted_after(liar, lies.sent(), seed)
+  var rng = random.new(seed)
+  group = some_group()
+  accepted = accepted_after(group, group.size - 1, lies.sent(group), all => rng.below(all.size))
   expect accepted.all(mix => mix == accepted[0])
 }
 
 test "everyone accepts an honest author's own mix" (lies: Lies, seed: Int) {
-  proposals = List.filled_by(4, to => Sent { sender: 0, receiver: to, phase: :propose, plan: :wet })
-  expect accepted_after(0, proposals + lies.sent(), seed).all(mix => mix == Plan.wet.mix())
+  var rng = random.new(seed)
+  group = some_group()
+  proposals = List.filled_by(group.size - group.liars, receiver => {
+    Sent { sender: 0, receiver, phase: :propose, plan: :wet }
+  })
+
+  accepted = accepted_after(group, 0, proposals + lies.sent(group), all => rng.below(all.size))
+  expect accepted.all(mix => mix == Plan.wet.mix())
+}
+
+// Random lies seldom add up to an attack, so here the liars work together. They tell the first few
+// honest nodes one story and the rest another, and back it with votes to only some of them.
+data Plot { wet_camp: Size, echoed_to: Size, ready_to: Size }
+
+fn Plot.story(self, receiver: NodeId) -> Plan {
+  if receiver < @wet_camp { :wet } else { :dry }
+}
+
+fn Plot.sent(self, group: Group) -> List<Sent> {
+  var sent = List<Sent>()
+  honest = group.size - group.liars
+  for sender in honest..group.size {
+    for (phase, reach) in [
+      (Phase.propose, honest),
+      (Phase.echo, @echoed_to),
+      (Phase.ready, @ready_to),
+    ] {
+      for receiver in 0..reach {
+        sent.push(Sent { sender, receiver, phase, plan: @story(receiver) })
+      }
+    }
+  }
+
+  sent
+}
+
+test "liars who control the network get a mix accepted by all of the honest nodes, or by none" {
+  set_time_limit(120s)
+  group = some_group()
+  honest = group.size - group.liars
+  for wet_camp in 0..=honest {
+    for echoed_to in 0..=honest {
+      for ready_to in 0..=honest {
+        plot = Plot { wet_camp, echoed_to, ready_to }
+
+        // Each node hears all that backs its own story before it hears the other.
+        accepted = accepted_after(group, group.size - 1, plot.sent(group), pending => {
+          pending.find_last_where(sent => sent.plan == plot.story(sent.receiver)) else 0
+        })
+
+        expect accepted.all(mix => mix == accepted[0])
+      }
+    }
+  }
 }
