@@ -1,0 +1,30 @@
+// Returns the labels and the polygons of the rows that omit someone. Only the view matters to them.
+fn without_rows(view: [Proposal], liars: Size) -> List<Text> {
+  move = Move { view: copy view, area: polygon_of(view), mix: view[0].mix }
+  move_rows(move, liars, :fractions).filter(line => line.contains("without"))
+}
+
+test "with two liars, a row omits each pair of the nodes that were heard" {
+  view = [
+    Proposal { author: 0, mix: Mix.of(1, 0, 0) },
+    Proposal { author: 2, mix: Mix.of(0, 1, 0) },
+    Proposal { author: 3, mix: Mix.of(0, 0, 1) },
+    Proposal { author: 8, mix: Mix.of(1, 0, 0) },
+  ]
+
+  expect without_rows(view, 2) == [
+    "  without 1,3     (0, 0, 1) (1, 0, 0)",
+    "  without 1,4     (0, 1, 0) (1, 0, 0)",
+    "  without 1,9     (0, 0, 1) (0, 1, 0)",
+    "  without 3,4     (1, 0, 0)",
+    "  without 3,9     (0, 0, 1) (1, 0, 0)",
+    "  without 4,9     (0, 1, 0) (1, 0, 0)",
+  ]
+}
+
+test "there's one row for each set of possible liars" {
+  (heard, liars, sets) = each((3, 0, 0), (4, 1, 4), (7, 2, 21), (10, 3, 120))
+  rows =
+    without_rows(List.filled_by(heard, author => Proposal { author, mix: Mix.of(1, 1, 1) }), liars)
+  expect rows.size == sets and Set.of(rows).size == sets
+}

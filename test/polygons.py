@@ -1,0 +1,138 @@
+#!/usr/bin/env python3
+# Works out every polygon that the built program prints, by other means than the program's, and
+# follows each honest node's mix from its proposal through the rounds to the final list.
+import itertools
+import os
+import random
+import re
+import subprocess
+from fractions import Fraction
+
+
+def read_mixes(text):
+    return [tuple(map(Fraction, mix.split(", "))) for mix in re.findall(r"\((.*?)\)", text)]
+
+
+def rows(label, text):
+    """Returns the nodes that each such row names, and the mixes that follow them."""
+    found = re.findall(rf"^ +{label} ?([\d,]*) +(\(.*)", text, re.MULTILINE)
+    return [(read_nodes(nodes), read_mixes(mixes)) for nodes, mixes in found]
+
+
+def read_nodes(text):
+    return tuple(map(int, re.findall(r"\d+", text)))
+
+
+def turn(a, b, c):
+    return (b[0] - a[0]) * (c[1] - a[1]) - (b[1] - a[1]) * (c[0] - a[0])
+
+
+def hull(points):
+    """Wraps a string around the points, counterclockwise from the lowest of the leftmost."""
+    points = set(points)
+    corners = [min(points)]
+    while len(points) > 1:
+        here = best = corners[-1]
+        for point in points:
+            is_farther = abs(point[0] - here[0]) + abs(point[1] - here[1]) > (
+                abs(best[0] - here[0]) + abs(best[1] - here[1])
+            )
+            side = turn(here, best, point)
+            if side < 0 or (side == 0 and is_farther):
+                best = point
+        if best == corners[0]:
+            break
+        corners.append(best)
+    return corners
+
+
+def sides(corners):
+    return list(zip(corners, corners[1:] + corners[:1]))
+
+
+def clip(corners, slack):
+    """Cuts off the part of a polygon where slack is negative."""
+    kept = [corner for corner in corners if slack(corner) >= 0]
+    for a, b in sides(corners):
+        if slack(a) * slack(b) < 0:
+            way = slack(a) / (slack(a) - slack(b))
+            kept.append(tuple(p + way * (q - p) for p, q in zip(a, b)))
+    return hull(kept) if kept else []
+
+
+def intersect(area, corners):
+    for a, b in sides(corners):
+        area = clip(area, lambda point: turn(a, b, point))
+
+    # The sides alone don't close off a segment or a point.
+    for at, shares in enumerate(zip(*corners)):
+        area = clip(area, lambda point: point[at] - min(shares))
+        area = clip(area, lambda point: max(shares) - point[at])
+    return area
+
+
+def spread(mixes):
+    return max(max(shares) - min(shares) for shares in zip(*mixes))
+
+
+def check_paragraph(text, liars, proposed):
+    """Returns the new mix. Notes what the liars proposed, so that the next paragraph has to agree."""
+    view = {node: mix for nodes, [mix] in rows("from", text) for node in nodes}
+    for node, mix in view.items():
+        assert proposed.setdefault(node, mix) == mix, text
+
+    polygons = [
+        (omitted, hull(mix for node, mix in view.items() if node not in omitted))
+        for omitted in itertools.combinations(sorted(view), liars)
+    ]
+    assert rows("without", text) == (polygons if liars else []), text
+
+    area = hull(view.values())
+    for _, corners in polygons:
+        area = intersect(area, corners)
+    assert rows("common area", text) == [((), area)], text
+
+    [(_, [mix])] = rows("new mix", text)
+    assert intersect([mix], area) == [mix], text
+    return mix
+
+
+def check(size, lies, network, whole):
+    rng = random.Random(size)
+    cuts = [sorted(rng.randint(0, whole) for _ in range(2)) for _ in range(size)]
+    plans = [tuple(Fraction(part, whole) for part in (a, b - a, whole - b)) for a, b in cuts]
+    prefixes = [f"{lie}:" for lie in lies] + [""] * (size - len(lies))
+    rng.shuffle(prefixes)
+    command = [os.environ["PROGRAM"], "--exact", "--tolerance", "1/2", "--network", network]
+    command += ["--liars", str(len(lies))]
+    command += [prefix + ",".join(map(str, plan)) for prefix, plan in zip(prefixes, plans)]
+    printed = subprocess.check_output(command, text=True)
+    assert subprocess.check_output(command, text=True) == printed
+
+    _, opening, *rounds, closing = printed.split("\n\n")
+    mixes = {at + 1: plan for at, plan in enumerate(plans) if not prefixes[at]}
+    assert rows("node", opening) == [((at + 1,), [plan]) for at, plan in enumerate(plans)]
+    assert rows("honest polygon", opening) == [((), hull(mixes.values()))]
+    assert len(rounds) == 2
+
+    for text in rounds:
+        proposed, moved = dict(mixes), []
+        for paragraph in text.split("  As ")[1:]:
+            mix = check_paragraph(paragraph, len(lies), proposed)
+            moved += [(node, mix) for node in read_nodes(paragraph.splitlines()[0])]
+        assert sorted(node for node, _ in moved) == sorted(mixes), text
+        mixes = dict(moved)
+        assert text.endswith(f"now differ by {spread(mixes.values())}"), text
+
+    finals = re.findall(r"node (\d+) .* = (.*)", closing)
+    assert [(int(node), *read_mixes(mix)) for node, mix in finals] == sorted(mixes.items())
+    assert re.search(r"differ by .* = (.*)", closing)[1] == str(spread(mixes.values()))
+
+
+# Quarters often coincide or fall in line, and hundredths seldom do.
+for network, whole in itertools.product(["steady", "jittery", "hostile"], [4, 100]):
+    check(3, [], network, whole)
+    check(8, ["two-faced"], network, whole)
+    check(9, ["stubborn", "forger"], network, whole)
+    check(11, ["two-faced", "silent"], network, whole)
+check(13, ["stubborn", "forger", "two-faced"], "hostile", 100)
