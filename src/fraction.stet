@@ -1,9 +1,14 @@
 // Exact fractions of any size.
 import big { Integer }
+import ./ratio { Ratio }
 
 // Always in lowest terms, so `==` compares values.
 pub type Fraction { pub readonly numerator: Integer, pub readonly denominator: Integer }
   claim @denominator.value() > 0
+
+pub spec fn Fraction.value(self) -> Ratio {
+  Ratio { above: @numerator.value(), below: @denominator.value() }
+}
 
 pub fn Fraction.new(numerator: Integer, denominator: Integer) -> Fraction {
   require denominator.sign() > 0
@@ -44,6 +49,8 @@ fn parse_digits(text: Str) -> Integer? {
 }
 
 pub fn Fraction.sub(self, other: Fraction) -> Fraction {
+  claim result.value().equals(@value().minus(other.value()))
+
   Fraction(
     @numerator.mul(other.denominator).sub(other.numerator.mul(@denominator)),
     @denominator.mul(other.denominator),
@@ -55,6 +62,8 @@ pub fn Fraction.mul(self, other: Fraction) -> Fraction {
 }
 
 pub fn Fraction.exceeds(self, other: Fraction) -> Bool {
+  claim result == not @value().at_most(other.value())
+
   @numerator.mul(other.denominator).compare(other.numerator.mul(@denominator)) > 0
 }
 

@@ -84,6 +84,11 @@ fn parse_tolerance(text: Str) -> Fraction {
 }
 
 fn run(options: Options) {
+  // Final mixes are never printed unless they're within the tolerance.
+  claim before report.closing(council, outcome) {
+    last parse_tolerance returned tolerance and council.ends_within(outcome, tolerance.value())
+  }
+
   council = parse_council(options.proposals, options.liars)
   tolerance = parse_tolerance(options.tolerance)
   rounds = rounds_needed(tolerance)
@@ -93,6 +98,10 @@ fn run(options: Options) {
   outcome = council.run(rounds, options.network, options.seed)
   for round in 0..rounds {
     Console.print(report.polygons(council, outcome, round, notation))
+  }
+
+  if not council.has_agreed(outcome, tolerance) {
+    panic("the final mixes are within the tolerance")
   }
 
   Console.print(report.closing(council, outcome))

@@ -1,6 +1,7 @@
 // A water supply mix: the shares of reservoirs, groundwater and desalination.
 import big { Integer }
 import ./fraction { Fraction, divide_exactly, gcd }
+import ./ratio { Ratio, chain, minus_keeps_order }
 import ./vector { Limit, Vector }
 
 pub type Source = reservoirs | groundwater | desalination
@@ -16,6 +17,24 @@ pub spec fn Mix.meets(self, limit: Limit) -> Bool { @parts.slack(limit) >= 0 }
 
 pub spec fn all_meet(mixes: [Mix], limit: Limit) -> Bool {
   every mix in mixes { mix.meets(limit) }
+}
+
+// The share that it takes from the source.
+pub spec fn Mix.takes(self, source: Source) -> Ratio {
+  above = match source {
+    :reservoirs => @parts.x.value()
+    :groundwater => @parts.y.value()
+    :desalination => @parts.z.value()
+  }
+
+  Ratio { above, below: @parts.total() }
+}
+
+// No two of the mixes differ by more than `gap` in their share of the source.
+pub spec fn are_close(mixes: [Mix], source: Source, gap: Ratio) -> Bool {
+  every a in mixes {
+    every b in mixes { a.takes(source).minus(b.takes(source)).at_most(gap) }
+  }
 }
 
 pub type MixError = not_three_shares | not_a_share | wrong_total(Fraction)
@@ -58,7 +77,11 @@ pub fn Mix.parse(text: Str) -> Mix {
 
 fn parse_share(text: Str) -> Fraction { Fraction.parse(text.trim()) else fail MixError.not_a_share }
 
-pub fn Mix.share(self, source: Source) -> Fraction { Fraction(@part(source), @parts.sum()) }
+pub fn Mix.share(self, source: Source) -> Fraction {
+  claim result.value().equals(@takes(source))
+
+  Fraction(@part(source), @parts.sum())
+}
 
 fn Mix.shares(self) -> [Fraction; 3] {
   // The shares that are printed are never negative, and add up to exactly one.
@@ -105,6 +128,9 @@ fn Mix.part(self, source: Source) -> read Integer {
 
 // Returns -1, 0 or 1, as this mix takes less from the source than `other`, as much, or more.
 pub fn Mix.compare(self, other: Mix, source: Source) -> Int {
+  claim (result <= 0) == @takes(source).at_most(other.takes(source))
+  claim (result >= 0) == other.takes(source).at_most(@takes(source))
+
   @part(source).mul(other.parts.sum()).compare(other.part(source).mul(@parts.sum()))
 }
 
@@ -122,11 +148,24 @@ pub Mix is Shown {
 // The least and the most that some mixes take from one source.
 pub data Range { low: Fraction, high: Fraction }
 
+pub spec fn Range.holds(self, share: Ratio) -> Bool {
+  @low.value().at_most(share) and share.at_most(@high.value())
+}
+
 pub fn Range.of(mixes: [Mix], source: Source) -> Range {
   require mixes.size > 0
+  claim every mix in mixes { result.holds(mix.takes(source)) }
+  claim any mix in mixes { result.low.value().equals(mix.takes(source)) }
+  claim any mix in mixes { result.high.value().equals(mix.takes(source)) }
 
   var low = mixes[0], high = mixes[0]
-  for mix in mixes {
+  for at, mix in mixes {
+    invariant mixes.has(low) and mixes.has(high)
+    invariant every seen in mixes[..at] {
+      low.takes(source).at_most(seen.takes(source))
+        and seen.takes(source).at_most(high.takes(source))
+    }
+
     if mix.compare(low, source) < 0 { low = mix }
     if mix.compare(high, source) > 0 { high = mix }
   }
@@ -134,15 +173,52 @@ pub fn Range.of(mixes: [Mix], source: Source) -> Range {
   Range { low: low.share(source), high: high.share(source) }
 }
 
-pub fn Range.width(self) -> Fraction { @high.sub(@low) }
+pub fn Range.width(self) -> Fraction {
+  claim result.value().equals(@high.value().minus(@low.value()))
+
+  @high.sub(@low)
+}
 
 // Returns the most that any two of the mixes differ in any one share.
 pub fn spread(mixes: [Mix]) -> Fraction {
+  claim every source: Source { are_close(mixes, source, result.value()) }
+
   var widest = Fraction.of(0, 1)
-  for source in Source.all {
-    width = Range.of(mixes, source).width()
+  for at, source in Source.all {
+    invariant every done in Source.all[..at] { are_close(mixes, done, widest.value()) }
+
+    width = width_of(mixes, source)
+    proof stay_close(mixes, source, width.value(), widest.value())
+    prove every done in Source.all[..at] {
+      if widest.value().at_most(width.value()) { are_close(mixes, done, width.value()) }
+    } by {
+      stay_close(mixes, done, widest.value(), width.value())
+    }
+
     if width.exceeds(widest) { widest = width }
   }
 
   widest
+}
+
+fn width_of(mixes: [Mix], source: Source) -> Fraction {
+  claim are_close(mixes, source, result.value())
+
+  range = Range.of(mixes, source)
+  width = range.width()
+  spec (low, high) = (range.low.value(), range.high.value())
+  prove every a in mixes {
+    every b in mixes {
+      a.takes(source).minus(b.takes(source)).at_most(width.value())
+    }
+  } by {
+    minus_keeps_order(a.takes(source), b.takes(source), high, low)
+    chain(a.takes(source).minus(b.takes(source)), high.minus(low), width.value())
+  }
+
+  width
+}
+
+pub proof fn stay_close(mixes: [Mix], source: Source, gap: Ratio, wider: Ratio) {
+  claim if are_close(mixes, source, gap) and gap.at_most(wider) { are_close(mixes, source, wider) }
 }

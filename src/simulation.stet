@@ -1,11 +1,13 @@
 // Runs a group of nodes, liars included, over the simulated network.
 import random
+import ./fraction { Fraction }
 import ./group { Group, NodeId }
 import ./liar { Lie }
-import ./mix { Mix }
+import ./mix { Mix, Source, are_close, spread, stay_close }
 import ./network { Delays, Network, Packet }
 import ./node { Message, Node, all_keep }
 import ./pact { Pact }
+import ./ratio { Ratio }
 import ./vector { Limit }
 
 // A planner is honest if it has no lie.
@@ -35,6 +37,9 @@ pub fn Council.new(take planners: List<Planner>, liars: Size) -> Council {
 
 pub fn Council.honest_ids(self) -> List<NodeId> {
   claim every id in result { id < @planners.size and @planners[id].lie is none }
+  claim every id, planner in @planners {
+    if planner.lie is none { result.has(id) }
+  }
 
   var ids = List<NodeId>()
   for id, planner in @planners {
@@ -98,6 +103,37 @@ pub fn Council.run(self, rounds: Size, delays: Delays, seed: Int) -> Outcome {
 
   if not @honest_ids().all(id => nodes[id].is_finished()) { panic("every honest node finishes") }
   Outcome { nodes, messages: network.sent, elapsed_ms: network.now_ms }
+}
+
+// No two honest nodes' mixes differ by more than `gap` in any share.
+pub spec fn Council.ends_within(self, outcome: Outcome, gap: Ratio) -> Bool {
+  every a, first in outcome.nodes {
+    every b, second in outcome.nodes {
+      every source: Source {
+        if @is_honest(a) and @is_honest(b) {
+          first.mix.takes(source).minus(second.mix.takes(source)).at_most(gap)
+        }
+      }
+    }
+  }
+}
+
+spec fn Council.is_honest(self, id: Int) -> Bool {
+  0 <= id < @planners.size and @planners[id].lie is none
+}
+
+pub fn Council.has_agreed(self, outcome: Outcome, tolerance: Fraction) -> Bool {
+  claim if result { @ends_within(outcome, tolerance.value()) }
+
+  mixes = @honest_ids().map(id => outcome.nodes[id].mix)
+  widest = spread(mixes)
+  prove every source: Source {
+    if widest.value().at_most(tolerance.value()) { are_close(mixes, source, tolerance.value()) }
+  } by {
+    stay_close(mixes, source, widest.value(), tolerance.value())
+  }
+
+  not widest.exceeds(tolerance)
 }
 
 fn Council.send_to_all(

@@ -112,3 +112,10 @@ test "a lone node with no liars keeps its plan" {
   plan = [Mix.of(1, 2, 4)]
   expect checked_run(Council(honest(plan), 0), Fraction.of(1, 100), each(Delays.all), 1) == plan
 }
+
+test "a run that's cut short hasn't agreed, and the liar's node doesn't count" {
+  council = Council(four_plans() + [liar(:stubborn)], 1)
+  outcome = council.run(0, :steady, 1)
+  expect council.has_agreed(outcome, Fraction.of(1, 2))
+  expect not council.has_agreed(outcome, Fraction.of(499, 1000))
+}
