@@ -23,6 +23,9 @@ pub fn Fraction.new(numerator: Integer, denominator: Integer) -> Fraction {
 }
 
 pub fn Fraction.of(numerator: Int, denominator: Int) -> Fraction {
+  require denominator > 0
+  claim result.value().equals(Ratio { above: numerator, below: denominator })
+
   Fraction(Integer.from_int(numerator), Integer.from_int(denominator))
 }
 
@@ -58,6 +61,8 @@ pub fn Fraction.sub(self, other: Fraction) -> Fraction {
 }
 
 pub fn Fraction.mul(self, other: Fraction) -> Fraction {
+  claim result.value().equals(@value().times(other.value()))
+
   Fraction(@numerator.mul(other.numerator), @denominator.mul(other.denominator))
 }
 

@@ -7,11 +7,34 @@ part proofs/middle
 
 import big { Integer }
 import ./fraction { Fraction }
-import ./mix { Mix, Range, Source, all_meet }
+import ./mix { Mix, Range, Source, all_meet, part_of }
 import ./polygon { Polygon }
+import ./ratio { Ratio, chain, minus_keeps_order, times_keeps_order }
 import ./vector { Limit, Vector }
 
 const margin = Fraction.of(3, 10)
+
+// The share is at least 3/10 of the way in from both ends.
+spec fn is_well_inside(share: Ratio, low: Ratio, high: Ratio) -> Bool {
+  gap = high.minus(low).times(Ratio { above: 3, below: 10 })
+  gap.at_most(share.minus(low)) and gap.at_most(high.minus(share))
+}
+
+spec fn are_extremes(low: Mix, high: Mix, corners: [Mix], source: Source) -> Bool {
+  every corner in corners {
+    low.takes(source).at_most(corner.takes(source))
+      and corner.takes(source).at_most(high.takes(source))
+  }
+}
+
+pub spec fn is_central_among(mix: Mix, corners: [Mix], source: Source) -> Bool {
+  any low in corners {
+    any high in corners {
+      are_extremes(low, high, corners, source)
+        and is_well_inside(mix.takes(source), low.takes(source), high.takes(source))
+    }
+  }
+}
 
 // Returns how many rounds bring any proposals to within `tolerance` of each other in every share.
 pub fn rounds_needed(tolerance: Fraction) -> Size {
@@ -32,6 +55,8 @@ pub fn simple_middle(area: Polygon) -> Mix {
   claim every limit: Limit {
     if all_meet(area.corners, limit) { result.meets(limit) }
   }
+
+  claim every source: Source { is_central_among(result, area.corners, source) }
 
   middle = exact_middle(area.corners)
   var steps = Integer.from_int(100)
@@ -54,11 +79,40 @@ fn rounded(mix: Mix, steps: Integer) -> Mix? {
 }
 
 fn is_central(mix: Mix, area: Polygon) -> Bool {
-  Source.all.all(source => {
-    (share, range) = (mix.share(source), Range.of(area.corners, source))
-    gap = range.width().mul(margin)
-    not gap.exceeds(share.sub(range.low)) and not gap.exceeds(range.high.sub(share))
-  })
+  claim every source: Source {
+    if result { is_central_among(mix, area.corners, source) }
+  }
+
+  Source.all.all(source => is_central_in_share(mix, area.corners, source))
+}
+
+fn is_central_in_share(mix: Mix, corners: [Mix], source: Source) -> Bool {
+  claim if result { is_central_among(mix, corners, source) }
+
+  (share, range) = (mix.share(source), Range.of(corners, source))
+  is_inside = is_past_margins(share, range)
+  proof if is_inside {
+    central_in_range(mix, corners, source, share.value(), range.low.value(), range.high.value())
+  }
+
+  is_inside
+}
+
+fn is_past_margins(share: Fraction, range: Range) -> Bool {
+  claim if result {
+    is_well_inside(share.value(), range.low.value(), range.high.value())
+  }
+
+  width = range.width()
+  gap = width.mul(margin)
+  (below, above) = (share.sub(range.low), range.high.sub(share))
+  proof {
+    (own, low, high) = (share.value(), range.low.value(), range.high.value())
+    leaves_margin(high.minus(low), width.value(), gap.value(), below.value(), own.minus(low))
+    leaves_margin(high.minus(low), width.value(), gap.value(), above.value(), high.minus(own))
+  }
+
+  not gap.exceeds(below) and not gap.exceeds(above)
 }
 
 // Takes the midpoint of each share's range, and moves all three by the same amount so that they add
@@ -69,6 +123,8 @@ fn exact_middle(corners: [Mix]) -> Mix {
   claim every limit: Limit {
     if all_meet(corners, limit) { result.meets(limit) }
   }
+
+  claim every source: Source { is_central_among(result, corners, source) }
 
   points = with_equal_sums(corners)
   (xs, ys, zs) =
@@ -82,12 +138,26 @@ fn exact_middle(corners: [Mix]) -> Mix {
     middle_meets(points, xs, ys, zs, ends, middle, limit)
   }
 
-  Mix.of_ratio(middle)
+  proof {
+    find_ends(points, xs, :reservoirs, ends.x.value())
+    find_ends(points, ys, :groundwater, ends.y.value())
+    find_ends(points, zs, :desalination, ends.z.value())
+  }
+
+  prove middle.total() == 6 * points[0].total()
+  mix = Mix.of_ratio(middle)
+  prove every source: Source { is_central_among(mix, corners, source) } by {
+    middle_is_central(corners, points, ends, middle, mix, source)
+  }
+
+  mix
 }
 
 // Puts the mixes over a common denominator.
 fn with_equal_sums(mixes: [Mix]) -> List<Vector> {
+  claim result.size == mixes.size
   claim every point in result { point.total() == result[0].total() }
+  claim every at, mix in mixes { mix.has_ratio(result[at]) }
   claim every limit: Limit {
     if all_meet(mixes, limit) {
       every point in result { point.slack(limit) >= 0 }
@@ -95,12 +165,19 @@ fn with_equal_sums(mixes: [Mix]) -> List<Vector> {
   }
 
   var points = List<Vector>(), sum = Integer.from_int(1)
-  for mix in mixes {
+  for at, mix in mixes {
+    invariant points.size == at and every done in 0..at { mixes[done].has_ratio(points[done]) }
     invariant sum.value() > 0 and every point in points { point.total() == sum.value() }
 
     factor = mix.parts.sum()
+    spec unscaled = points
     points = points.map(point => point.scale(factor))
+    prove every done in 0..at { mixes[done].has_ratio(points[done]) } by {
+      scaling_keeps_ratio(mixes[done], unscaled[done], points[done], factor.value())
+    }
+
     points.push(mix.parts.scale(sum))
+    proof scaling_keeps_ratio(mix, mix.parts, points[at], sum.value())
     sum = sum.mul(factor)
   }
 

@@ -21,13 +21,21 @@ pub spec fn all_meet(mixes: [Mix], limit: Limit) -> Bool {
 
 // The share that it takes from the source.
 pub spec fn Mix.takes(self, source: Source) -> Ratio {
-  above = match source {
-    :reservoirs => @parts.x.value()
-    :groundwater => @parts.y.value()
-    :desalination => @parts.z.value()
-  }
+  Ratio { above: part_of(@parts, source), below: @parts.total() }
+}
 
-  Ratio { above, below: @parts.total() }
+pub spec fn part_of(parts: Vector, source: Source) -> Int {
+  match source {
+    :reservoirs => parts.x.value()
+    :groundwater => parts.y.value()
+    :desalination => parts.z.value()
+  }
+}
+
+pub spec fn Mix.has_ratio(self, parts: Vector) -> Bool {
+  parts.total() > 0 and every source: Source {
+    @takes(source).equals(Ratio { above: part_of(parts, source), below: parts.total() })
+  }
 }
 
 // No two of the mixes differ by more than `gap` in their share of the source.
@@ -41,6 +49,7 @@ pub type MixError = not_three_shares | not_a_share | wrong_total(Fraction)
 
 pub fn Mix.of_ratio(parts: Vector) -> Mix {
   require parts.x.sign() >= 0, parts.y.sign() >= 0, parts.z.sign() >= 0, parts.sum().sign() > 0
+  claim result.has_ratio(parts)
   claim every limit: Limit {
     if parts.slack(limit) >= 0 { result.meets(limit) }
   }
