@@ -3,16 +3,17 @@
 // A node's new mix is *central*: in each share, it's at least 3/10 of the way in from both ends of
 // the area's range. Two honest nodes' areas share a point and lie among the last round's honest
 // mixes, so each round leaves at most 7/10 of the spread.
-part proofs/middle
+part proofs/middle, proofs/shrinking
 
 import big { Integer }
 import ./fraction { Fraction }
-import ./mix { Mix, Range, Source, all_meet, part_of }
+import ./mix { Mix, Range, Source, all_meet, are_close, part_of }
 import ./polygon { Polygon }
 import ./ratio { Ratio, chain, minus_keeps_order, times_keeps_order }
 import ./vector { Limit, Vector }
 
 const margin = Fraction.of(3, 10)
+const kept_each_round = Fraction.of(1, 1).sub(margin)
 
 // The share is at least 3/10 of the way in from both ends.
 spec fn is_well_inside(share: Ratio, low: Ratio, high: Ratio) -> Bool {
@@ -36,16 +37,42 @@ pub spec fn is_central_among(mix: Mix, corners: [Mix], source: Source) -> Bool {
   }
 }
 
+// The area is within the polygon of the last round's honest mixes, and `mix` is central in it.
+pub spec fn is_fair_move(last: [Mix], area: [Mix], mix: Mix) -> Bool {
+  (every limit: Limit {
+    if all_meet(last, limit) { all_meet(area, limit) }
+  }) and every source: Source { is_central_among(mix, area, source) }
+}
+
+// One area doesn't lie wholly above the other in that share, as it can't if they share a point.
+pub spec fn reaches_down_to(area: [Mix], other: [Mix], source: Source) -> Bool {
+  any low in area {
+    any high in other { low.takes(source).at_most(high.takes(source)) }
+  }
+}
+
+// The most that the honest mixes may differ in a share, after that many rounds.
+pub spec fn spread_after(rounds: Int) -> Ratio {
+  if rounds <= 0 { return Ratio { above: 1, below: 1 } }
+  spread_after(rounds - 1).times(Ratio { above: 7, below: 10 })
+}
+
 // Returns how many rounds bring any proposals to within `tolerance` of each other in every share.
 pub fn rounds_needed(tolerance: Fraction) -> Size {
   require tolerance.numerator.sign() > 0
+  claim spread_after(result).at_most(tolerance.value())
 
   var spread = Fraction.of(1, 1), rounds: Size = 0
   while spread.exceeds(tolerance) {
-    spread = spread.mul(Fraction.of(1, 1).sub(margin))
+    invariant spread_after(rounds).at_most(spread.value())
+
+    spec last = spread.value()
+    spread = spread.mul(kept_each_round)
+    proof one_more_round(rounds, last, spread.value())
     rounds += 1
   }
 
+  proof chain(spread_after(rounds), spread.value(), tolerance.value())
   rounds
 }
 
