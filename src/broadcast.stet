@@ -1,5 +1,8 @@
 // One node's part in Bracha's reliable broadcast of one proposal. If any honest node accepts a mix,
 // they all accept that mix in the end, and if the author is honest, it's the one that it proposed.
+part proofs/broadcast
+
+import ./counting { all_honest_pass, are_allowed, honest_carry_over, honest_overlap, one_is_honest }
 import ./group { Group, NodeId }
 import ./mix { Mix }
 import ./pact { Pact }
@@ -15,11 +18,52 @@ pub type Broadcast {
   // Each node's first vote of that kind.
   echoes: List<Mix?>,
   readies: List<Mix?>,
-  has_echoed: Bool = false,
-  is_ready: Bool = false,
+  // This node's own votes.
+  echoed: Mix? = none,
+  ready_for: Mix? = none,
   pub readonly accepted: Mix? = none,
 }
   claim @echoes.size == @group.size and @readies.size == @group.size
+  // It acts when it has the votes, and not before.
+  claim if @ready_for is some(mix) { @has_echo_quorum(mix) or tally(@readies, mix) > @group.liars }
+  claim if @accepted is some(mix) { tally(@readies, mix) > 2 * @group.liars }
+  claim every mix: Mix {
+    if @ready_for is none {
+      not @has_echo_quorum(mix) and tally(@readies, mix) <= @group.liars
+    }
+  }
+  claim every mix: Mix {
+    if @accepted is none { tally(@readies, mix) <= 2 * @group.liars }
+  }
+
+spec fn tally(votes: [Mix?], mix: Mix) -> Int { votes.count(cast => cast == mix) }
+
+pub spec fn Broadcast.has_echo_quorum(self, mix: Mix) -> Bool {
+  tally(@echoes, mix) >= @group.size - @group.liars
+}
+
+// It has passed the mix on in that phase. Proposing is left to the node.
+pub spec fn Broadcast.has_said(self, phase: Phase, mix: Mix) -> Bool {
+  (phase is :echo and @echoed == mix) or (phase is :ready and @ready_for == mix)
+}
+
+// It takes that to be what the sender said.
+pub spec fn Broadcast.has_noted(self, sender: Int, phase: Phase, mix: Mix) -> Bool {
+  match phase {
+    :propose => sender == @author and @echoed == mix
+    :echo => @echoes.get(sender) == some(some(mix))
+    :ready => @readies.get(sender) == some(some(mix))
+  }
+}
+
+// It still has a use for the sender's message in that phase, and hasn't had it.
+pub spec fn Broadcast.awaits(self, sender: Int, phase: Phase) -> Bool {
+  match phase {
+    :propose => sender == @author and @echoed is none
+    :echo => @ready_for is none and @echoes.get(sender) is some(none)
+    :ready => @accepted is none and @readies.get(sender) is some(none)
+  }
+}
 
 pub spec fn Broadcast.keeps(self, pact: Pact) -> Bool {
   honest_votes_keep(@echoes, @author, pact)
@@ -59,12 +103,12 @@ pub fn Broadcast.hear(edit self, sender: NodeId, phase: Phase, mix: Mix) -> Phas
 
   match phase {
     :propose => {
-      if sender != @author or @has_echoed { return none }
-      @has_echoed = true
+      if sender != @author or @echoed is not none { return none }
+      @echoed = mix
       return :echo
     }
     :echo => {
-      if @is_ready { return none }
+      if @ready_for is not none { return none }
 
       // Two quorums share an honest node, which echoes only one mix.
       if vote(edit @echoes, sender, mix) < @group.quorum() { return none }
@@ -75,11 +119,11 @@ pub fn Broadcast.hear(edit self, sender: NodeId, phase: Phase, mix: Mix) -> Phas
       // Enough of these votes are honest that every other node will join them.
       votes = vote(edit @readies, sender, mix)
       if votes > 2 * @group.liars { @accepted = mix }
-      if @is_ready or votes <= @group.liars { return none }
+      if @ready_for is not none or votes <= @group.liars { return none }
     }
   }
 
-  @is_ready = true
+  @ready_for = mix
   :ready
 }
 
@@ -87,6 +131,14 @@ pub fn Broadcast.hear(edit self, sender: NodeId, phase: Phase, mix: Mix) -> Phas
 fn vote(edit votes: List<Mix?>, voter: NodeId, mix: Mix) -> Int {
   claim votes.size == old votes.size
   claim every at, cast in votes { cast == (old votes)[at] or (at == voter and cast == mix) }
+  claim result == tally(votes, mix)
+  claim every other: Mix {
+    if other == mix {
+      result >= tally(old votes, mix)
+    } else {
+      tally(votes, other) == tally(old votes, other)
+    }
+  }
 
   // If the mix has more votes than there are liars, one of them is honest.
   claim every pact: Pact {

@@ -51,8 +51,8 @@ test "the votes that it takes grow with the group and with its liars" {
   (size, liars, echoes, to_join, to_accept) =
     each((1, 0, 1, 1, 1), (3, 0, 3, 1, 1), (8, 1, 7, 2, 3), (9, 2, 7, 3, 5), (20, 3, 17, 4, 7))
   group = group_of(size, liars)
-  expect votes_needed(group, :echo, node => node.is_ready) == echoes
-  expect votes_needed(group, :ready, node => node.is_ready) == to_join
+  expect votes_needed(group, :echo, node => node.ready_for is not none) == echoes
+  expect votes_needed(group, :ready, node => node.ready_for is not none) == to_join
   expect votes_needed(group, :ready, node => node.accepted is not none) == to_accept
 }
 

@@ -1,0 +1,211 @@
+// Why a broadcast is reliable. `parts` has each node's part in it, and a liar's may be anything.
+part of broadcast
+
+// Every message between honest nodes has arrived, and none was made up.
+pub spec fn is_settled(parts: [Broadcast], is_liar: [Bool], group: Group) -> Bool {
+  are_allowed(is_liar, group)
+    and parts.size == group.size
+    and (every part in parts { part.group == group })
+    and (every sender, own in parts {
+      every receiver, other in parts {
+        every phase: Phase {
+          every mix: Mix {
+            if not is_liar[sender] and not is_liar[receiver] and phase is not :propose {
+              (not other.has_noted(sender, phase, mix) or own.has_said(phase, mix))
+                and not (own.has_said(phase, mix) and other.awaits(sender, phase))
+            }
+          }
+        }
+      }
+    })
+    // The first honest node to be ready can't have been following others.
+    and (every id, part in parts {
+      if not is_liar[id] and part.ready_for is some(mix) {
+        any first, other in parts { not is_liar[first] and other.has_echo_quorum(mix) }
+      }
+    })
+}
+
+// What one honest node accepts, they all do. It's a mix that an honest node had from the author.
+pub proof fn all_accept_or_none(
+  parts: [Broadcast],
+  is_liar: [Bool],
+  group: Group,
+  one: Int,
+  other: Int,
+  mix: Mix,
+) {
+  require is_settled(parts, is_liar, group), 0 <= one < parts.size, 0 <= other < parts.size
+  require not is_liar[one], not is_liar[other], parts[one].accepted == mix
+  claim parts[other].accepted == mix
+  claim any id, part in parts { not is_liar[id] and part.has_said(:echo, mix) }
+
+  one_is_honest(is_liar, parts[one].readies, cast => cast == mix)
+  prove has_backing(parts, is_liar, mix)
+  backing_has_honest_echo(parts, is_liar, group, mix)
+  prove every id, part in parts {
+    if not is_liar[id] { part.ready_for == mix }
+  } by {
+    if part.ready_for is some(own) {
+      only_one_has_backing(parts, is_liar, group, own, mix)
+    } else {
+      prove every voter, lies in is_liar {
+        lies or parts[one].readies[voter] != mix or part.readies[voter] == mix
+      } by {
+        votes_arrive(parts, is_liar, group, voter, one, mix)
+        votes_arrive(parts, is_liar, group, voter, id, mix)
+      }
+
+      honest_carry_over(
+        is_liar,
+        parts[one].readies,
+        cast => cast == mix,
+        part.readies,
+        cast => cast == mix,
+      )
+    }
+  }
+
+  accepts_if_all_are_ready(parts, is_liar, group, other, mix)
+}
+
+// If the author told every honest node the same mix, they all accept it.
+pub proof fn accepts_if_all_echo(
+  parts: [Broadcast],
+  is_liar: [Bool],
+  group: Group,
+  one: Int,
+  mix: Mix,
+) {
+  require is_settled(parts, is_liar, group), 0 <= one < parts.size, not is_liar[one]
+  require every id, part in parts { is_liar[id] or part.has_said(:echo, mix) }
+  claim parts[one].accepted == mix
+
+  prove every id, part in parts {
+    if not is_liar[id] { part.ready_for == mix }
+  } by {
+    if part.ready_for is some(own) {
+      backing_has_honest_echo(parts, is_liar, group, own)
+    } else {
+      prove every voter, lies in is_liar { lies or part.echoes[voter] == mix } by {
+        votes_arrive(parts, is_liar, group, voter, id, mix)
+      }
+
+      all_honest_pass(is_liar, part.echoes, cast => cast == mix)
+      prove part.has_echo_quorum(mix)
+    }
+  }
+
+  accepts_if_all_are_ready(parts, is_liar, group, one, mix)
+}
+
+proof fn accepts_if_all_are_ready(
+  parts: [Broadcast],
+  is_liar: [Bool],
+  group: Group,
+  one: Int,
+  mix: Mix,
+) {
+  require is_settled(parts, is_liar, group), 0 <= one < parts.size, not is_liar[one]
+  require every id, part in parts { is_liar[id] or part.ready_for == mix }
+  claim parts[one].accepted == mix
+
+  part = parts[one]
+  if part.accepted is some(accepted) {
+    one_is_honest(is_liar, part.readies, cast => cast == accepted)
+    prove every voter, lies in is_liar {
+      lies or part.readies[voter] != accepted or accepted == mix
+    } by {
+      votes_arrive(parts, is_liar, group, voter, one, accepted)
+    }
+  } else {
+    prove every voter, lies in is_liar { lies or part.readies[voter] == mix } by {
+      votes_arrive(parts, is_liar, group, voter, one, mix)
+    }
+
+    all_honest_pass(is_liar, part.readies, cast => cast == mix)
+    prove tally(part.readies, mix) > 2 * group.liars
+  }
+}
+
+spec fn has_backing(parts: [Broadcast], is_liar: [Bool], mix: Mix) -> Bool {
+  any id, part in parts { is_liar.get(id) == false and part.has_echo_quorum(mix) }
+}
+
+// Two quorums share an honest node, which echoes only one mix.
+proof fn only_one_has_backing(
+  parts: [Broadcast],
+  is_liar: [Bool],
+  group: Group,
+  mix: Mix,
+  other: Mix,
+) {
+  require is_settled(parts, is_liar, group),
+    has_backing(parts, is_liar, mix),
+    has_backing(parts, is_liar, other)
+  claim mix == other
+
+  prove every a, first in parts {
+    every b, second in parts {
+      if not is_liar[a]
+          and not is_liar[b]
+          and first.has_echo_quorum(mix)
+          and second.has_echo_quorum(other) {
+        mix == other
+      }
+    }
+  } by {
+    honest_overlap(is_liar, first.echoes, cast => cast == mix, second.echoes, cast => cast == other)
+    prove every voter, lies in is_liar {
+      lies or first.echoes[voter] != mix or second.echoes[voter] != other or mix == other
+    } by {
+      votes_arrive(parts, is_liar, group, voter, a, mix)
+      votes_arrive(parts, is_liar, group, voter, b, other)
+    }
+  }
+}
+
+proof fn backing_has_honest_echo(parts: [Broadcast], is_liar: [Bool], group: Group, mix: Mix) {
+  require is_settled(parts, is_liar, group), has_backing(parts, is_liar, mix)
+  claim any id, part in parts { not is_liar[id] and part.has_said(:echo, mix) }
+
+  prove every a, first in parts {
+    if not is_liar[a] and first.has_echo_quorum(mix) {
+      any id, part in parts { not is_liar[id] and part.has_said(:echo, mix) }
+    }
+  } by {
+    one_is_honest(is_liar, first.echoes, cast => cast == mix)
+    prove every voter, lies in is_liar {
+      lies or first.echoes[voter] != mix or parts[voter].has_said(:echo, mix)
+    } by {
+      votes_arrive(parts, is_liar, group, voter, a, mix)
+    }
+  }
+}
+
+// An honest node's record of an honest vote is right, and is complete while it's still counting.
+proof fn votes_arrive(
+  parts: [Broadcast],
+  is_liar: [Bool],
+  group: Group,
+  voter: Int,
+  counter: Int,
+  mix: Mix,
+) {
+  require is_settled(parts, is_liar, group), 0 <= voter < parts.size, 0 <= counter < parts.size
+
+  spec (own, part) = (parts[voter], parts[counter])
+  claim if not is_liar[voter] and not is_liar[counter] {
+    (part.echoes[voter] != mix or own.echoed == mix)
+      and (part.readies[voter] != mix or own.ready_for == mix)
+      and (own.echoed != mix or part.ready_for is not none or part.echoes[voter] == mix)
+      and (own.ready_for != mix or part.accepted is not none or part.readies[voter] == mix)
+  }
+
+  if not is_liar[voter] and not is_liar[counter] {
+    prove not (own.has_said(:echo, mix) and part.awaits(voter, :echo))
+    prove not (own.has_said(:ready, mix) and part.awaits(voter, :ready))
+    if part.echoes[voter] is some(noted) { prove part.has_noted(voter, :echo, noted) }
+    if part.readies[voter] is some(noted) { prove part.has_noted(voter, :ready, noted) }
+  }
+}
