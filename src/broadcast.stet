@@ -65,6 +65,47 @@ pub spec fn Broadcast.awaits(self, sender: Int, phase: Phase) -> Bool {
   }
 }
 
+pub spec fn Broadcast.is_blank(self) -> Bool {
+  @echoed is none
+    and @ready_for is none
+    and @accepted is none
+    and (every cast in @echoes { cast is none })
+    and (every cast in @readies { cast is none })
+}
+
+// It has dealt with that message and replied. It has noted and said nothing else, and takes nothing
+// back.
+pub spec fn Broadcast.has_heard(
+  self,
+  before: Broadcast,
+  sender: Int,
+  phase: Phase,
+  mix: Mix,
+  reply: Phase?,
+) -> Bool {
+  reply != :propose
+    and not @awaits(sender, phase)
+    and (before.accepted is none or @accepted == before.accepted)
+    and (every any_mix: Mix {
+      if before.has_echo_quorum(any_mix) { @has_echo_quorum(any_mix) }
+    })
+    and (every kind: Phase {
+      every said: Mix {
+        @has_said(kind, said) == (before.has_said(kind, said) or (reply == kind and said == mix))
+      }
+    })
+    and (every voter: Int {
+      every kind: Phase {
+        (before.awaits(voter, kind) or not @awaits(voter, kind)) and every noted: Mix {
+          if @has_noted(voter, kind, noted) {
+            before.has_noted(voter, kind, noted)
+              or (voter == sender and kind == phase and noted == mix)
+          }
+        }
+      }
+    })
+}
+
 pub spec fn Broadcast.keeps(self, pact: Pact) -> Bool {
   honest_votes_keep(@echoes, @author, pact)
     and honest_votes_keep(@readies, @author, pact)
@@ -80,6 +121,7 @@ spec fn honest_votes_keep(votes: [Mix?], author: NodeId, pact: Pact) -> Bool {
 pub fn Broadcast.new(group: Group, author: NodeId) -> Broadcast {
   claim result.group == group and result.author == author
   claim every pact: Pact { result.keeps(pact) }
+  claim result.is_blank()
 
   Broadcast {
     group,
@@ -100,6 +142,8 @@ pub fn Broadcast.hear(edit self, sender: NodeId, phase: Phase, mix: Mix) -> Phas
       @keeps(pact) and (result is none or pact.allows(@author, mix))
     }
   }
+
+  claim @has_heard(old self, sender, phase, mix, result)
 
   match phase {
     :propose => {

@@ -16,11 +16,11 @@ pub type Statement = relay(Phase, Proposal) | report(Report)
 
 pub type Exchange {
   pub readonly group: Group,
-  broadcasts: List<Broadcast>,  // by author
-  reports: List<Report?>,       // by reporter
-  has_reported: Bool = false,
+  pub readonly broadcasts: List<Broadcast>,  // by author
+  pub readonly reports: List<Report?>,       // by reporter
+  pub readonly reported: Report? = none,     // this node's own
 }
-  claim @broadcasts.size == @group.size
+  claim @broadcasts.size == @group.size and @reports.size == @group.size
   claim every author, broadcast in @broadcasts {
     broadcast.group == @group and broadcast.author == author
   }
@@ -33,9 +33,50 @@ pub spec fn Exchange.keeps(self, pact: Pact) -> Bool {
   every broadcast in @broadcasts { broadcast.keeps(pact) }
 }
 
+// These three mean what they do for a Broadcast.
+pub spec fn Exchange.has_said(self, statement: Statement) -> Bool {
+  match statement {
+    :relay(phase, proposal) => proposal.author < @broadcasts.size
+      and @broadcasts[proposal.author].has_said(phase, proposal.mix)
+    :report(report) => @reported == report
+  }
+}
+
+pub spec fn Exchange.has_noted(self, sender: Int, statement: Statement) -> Bool {
+  match statement {
+    :relay(phase, proposal) => proposal.author < @broadcasts.size
+      and @broadcasts[proposal.author].has_noted(sender, phase, proposal.mix)
+    :report(report) => 0 <= sender < @reports.size and @reports[sender] == report
+  }
+}
+
+pub spec fn Exchange.awaits(self, sender: Int, statement: Statement) -> Bool {
+  match statement {
+    :relay(phase, proposal) =>
+      proposal.author < @broadcasts.size and @broadcasts[proposal.author].awaits(sender, phase)
+    :report(report) =>
+      0 <= sender < @reports.size and @reports[sender] is none and lists_quorum(report, @group)
+  }
+}
+
+pub spec fn Exchange.has_echo_quorum(self, proposal: Proposal) -> Bool {
+  proposal.author < @broadcasts.size and @broadcasts[proposal.author].has_echo_quorum(proposal.mix)
+}
+
+pub spec fn lists_quorum(report: Report, group: Group) -> Bool {
+  report.size == group.size and report.count(is_listed => is_listed) >= group.size - group.liars
+}
+
+pub spec fn Exchange.is_blank(self) -> Bool {
+  @reported is none
+    and (every report in @reports { report is none })
+    and every broadcast in @broadcasts { broadcast.is_blank() }
+}
+
 pub fn Exchange.new(group: Group) -> Exchange {
   claim result.group == group
   claim every pact: Pact { result.keeps(pact) }
+  claim result.is_blank()
 
   Exchange {
     group,
@@ -56,6 +97,31 @@ pub fn Exchange.hear(edit self, sender: NodeId, statement: Statement) -> List<St
     }
   }
 
+  // It deals with the statement. It notes nothing else, says only what it returns, and takes
+  // nothing back.
+  claim not @awaits(sender, statement)
+  claim every said: Statement {
+    @has_said(said) == ((old self).has_said(said) or result.has(said))
+  }
+
+  claim every voter: Int {
+    every other: Statement {
+      if @has_noted(voter, other) {
+        (old self).has_noted(voter, other) or (voter == sender and other == statement)
+      }
+    }
+  }
+
+  claim every voter: Int {
+    every other: Statement {
+      if @awaits(voter, other) { (old self).awaits(voter, other) }
+    }
+  }
+
+  claim every proposal: Proposal {
+    if (old self).has_echo_quorum(proposal) { @has_echo_quorum(proposal) }
+  }
+
   var replies = List<Statement>()
   match statement {
     :relay(phase, proposal) => {
@@ -69,10 +135,12 @@ pub fn Exchange.hear(edit self, sender: NodeId, statement: Statement) -> List<St
     }
   }
 
-  if not @has_reported {
+  if @reported is none {
     accepted = @broadcasts.map(broadcast => broadcast.accepted is not none)
-    @has_reported = is_quorum(accepted, @group)
-    if @has_reported { replies.push(:report(accepted)) }
+    if is_quorum(accepted, @group) {
+      @reported = accepted
+      replies.push(:report(accepted))
+    }
   }
 
   replies

@@ -17,15 +17,82 @@ pub data Message { round: Size, statement: Statement }
 pub data Move { view: List<Proposal>, area: Polygon, mix: Mix }
 
 pub type Node {
-  id: NodeId,
+  pub readonly id: NodeId,
   pub readonly group: Group,
   // One for every round. A node helps with the rounds that it has finished or not yet reached too,
   // since slower or faster nodes may need its votes.
-  exchanges: List<Exchange>,
+  pub readonly exchanges: List<Exchange>,
+  pub readonly start: ProofOnly<Mix>,
   pub readonly mix: Mix,
   pub readonly moves: List<Move> = [],
 }
   claim every exchange in @exchanges { exchange.group == @group }
+  claim @id < @group.size and @moves.size <= @exchanges.size
+  claim @mix == if @moves.size == 0 { @start } else { @moves[@moves.size - 1].mix }
+
+// The mix that it takes into that round, if it has got so far.
+pub spec fn Node.mix_after(self, rounds: Int) -> Mix? {
+  if rounds == 0 { return @start }
+  if 0 < rounds <= @moves.size { @moves[rounds - 1].mix } else { none }
+}
+
+// These three mean what they do for a Broadcast.
+pub spec fn Node.has_said(self, message: Message) -> Bool {
+  if message.round >= @exchanges.size { return false }
+  if message.statement is :relay(:propose, proposal) {
+    return proposal.author == @id and @mix_after(message.round) == proposal.mix
+  }
+
+  @exchanges[message.round].has_said(message.statement)
+}
+
+pub spec fn Node.has_noted(self, sender: Int, message: Message) -> Bool {
+  message.round < @exchanges.size and @exchanges[message.round].has_noted(sender, message.statement)
+}
+
+pub spec fn Node.awaits(self, sender: Int, message: Message) -> Bool {
+  message.round < @exchanges.size and @exchanges[message.round].awaits(sender, message.statement)
+}
+
+pub spec fn Node.has_echo_quorum(self, round: Int, proposal: Proposal) -> Bool {
+  0 <= round < @exchanges.size and @exchanges[round].has_echo_quorum(proposal)
+}
+
+pub spec fn Node.is_blank(self) -> Bool {
+  @moves.size == 0 and every exchange in @exchanges { exchange.is_blank() }
+}
+
+// It has dealt with that message and replied. It has noted and said nothing else, and takes nothing
+// back.
+pub spec fn Node.has_heard(
+  self,
+  before: Node,
+  sender: Int,
+  message: Message,
+  replies: [Message],
+) -> Bool {
+  not @awaits(sender, message)
+    and (every said: Message {
+      @has_said(said) == (before.has_said(said) or replies.has(said))
+    })
+    and (every voter: Int {
+      every other: Message {
+        if @has_noted(voter, other) {
+          before.has_noted(voter, other) or (voter == sender and other == message)
+        }
+      }
+    })
+    and (every voter: Int {
+      every other: Message {
+        if @awaits(voter, other) { before.awaits(voter, other) }
+      }
+    })
+    and (every round: Int {
+      every proposal: Proposal {
+        if before.has_echo_quorum(round, proposal) { @has_echo_quorum(round, proposal) }
+      }
+    })
+}
 
 // Its mix meets the limit, and so did its mix after each round.
 pub spec fn Node.has_met(self, limit: Limit) -> Bool {
@@ -42,12 +109,13 @@ pub spec fn all_keep(messages: [Message], pact: Pact) -> Bool {
 
 pub fn Node.new(id: NodeId, group: Group, rounds: Size, mix: Mix) -> Node {
   require id < group.size
-  claim result.group == group
+  claim result.id == id and result.group == group and result.exchanges.size == rounds
+  claim result.start == mix and result.is_blank()
   claim every pact: Pact {
     if mix.meets(pact.limit) { result.keeps(pact) }
   }
 
-  Node { id, group, exchanges: List.filled(rounds, Exchange(group)), mix }
+  Node { id, group, exchanges: List.filled(rounds, Exchange(group)), start: proof_only(mix), mix }
 }
 
 pub fn Node.is_finished(self) -> Bool { @moves.size == @exchanges.size }
@@ -58,13 +126,20 @@ pub fn Node.propose(self) -> List<Message> {
     if @mix.meets(pact.limit) { all_keep(result, pact) }
   }
 
+  claim every said: Message {
+    result.has(said)
+      == (@has_said(said) and said.round == @moves.size and said.statement is :relay(:propose, _))
+  }
+
   if @is_finished() { return [] }
   [Message { round: @moves.size, statement: :relay(:propose, Proposal { author: @id, mix: @mix }) }]
 }
 
 pub fn Node.receive(edit self, sender: NodeId, message: Message) -> List<Message> {
   require sender < @group.size
-  claim @group == old @group
+  claim @id == old @id and @group == old @group and @start == old @start
+  claim @exchanges.size == old @exchanges.size
+  claim @has_heard(old self, sender, message, result)
 
   // Nothing that a liar sends, at any time, makes the node break a pact.
   claim every pact: Pact {
@@ -83,6 +158,10 @@ pub fn Node.receive(edit self, sender: NodeId, message: Message) -> List<Message
 
   // Later rounds may be complete already, if this node has fallen behind.
   while not @is_finished() and @exchanges[@moves.size].view() is some(view) {
+    invariant every said: Message {
+      @has_said(said) == ((old self).has_said(said) or replies.has(said))
+    }
+
     @move(view)
     replies += @propose()
   }
@@ -91,7 +170,12 @@ pub fn Node.receive(edit self, sender: NodeId, message: Message) -> List<Message
 }
 
 fn Node.move(edit self, view: [Proposal]) {
-  claim @group == old @group and @exchanges == old @exchanges
+  require @moves.size < @exchanges.size
+  claim @id == old @id
+    and @group == old @group
+    and @start == old @start
+    and @exchanges == old @exchanges
+  claim @moves.size == old @moves.size + 1 and @moves[..old @moves.size] == old @moves
   claim every limit: Limit {
     if (old self).has_met(limit) and breaking(view, limit) <= @group.liars { @has_met(limit) }
   }
