@@ -32,13 +32,46 @@ pub spec fn Network.keeps(self, pact: Pact) -> Bool {
   every flight in @in_flight.items() { flight.packet.keeps(pact) }
 }
 
+pub spec fn Network.holds(self, packet: Packet) -> Bool {
+  any flight in @in_flight.items() { flight.packet == packet }
+}
+
+// It has handed over a packet that it held, and has neither lost nor gained any other.
+pub spec fn Network.has_delivered(self, before: Network, packet: Packet) -> Bool {
+  before.holds(packet)
+    and every other: Packet { other == packet or @holds(other) == before.holds(other) }
+}
+
+// It has taken these messages for every node. From a liar, it may have taken anything.
+pub spec fn Network.has_sent(
+  self,
+  before: Network,
+  sender: Int,
+  messages: [Message],
+  nodes: Int,
+  is_honest: Bool,
+) -> Bool {
+  every packet: Packet {
+    if packet.sender != sender or is_honest {
+      @holds(packet)
+        == (before.holds(packet)
+          or (packet.sender == sender and packet.receiver < nodes and messages.has(packet.message)))
+    }
+  }
+}
+
 pub fn Network.new(delays: Delays, take targets: List<NodeId>, rng: random.Rng) -> Network {
+  claim every packet: Packet { not result.holds(packet) }
   claim every pact: Pact { result.keeps(pact) }
 
   Network { delays, targets, rng, in_flight: Heap() }
 }
 
 pub fn Network.send(edit self, take packet: Packet) {
+  claim every other: Packet {
+    @holds(other) == ((old self).holds(other) or other == old packet)
+  }
+
   claim every pact: Pact {
     if (old self).keeps(pact) and (old packet).keeps(pact) { @keeps(pact) }
   }
@@ -50,6 +83,12 @@ pub fn Network.send(edit self, take packet: Packet) {
 
 // Moves the clock on to the next arrival. Returns none once the network is quiet.
 pub fn Network.deliver(edit self) -> Packet? {
+  claim if result is some(packet) {
+    @has_delivered(old self, packet)
+  } else {
+    every other: Packet { not (old self).holds(other) }
+  }
+
   claim every pact: Pact {
     if (old self).keeps(pact) {
       @keeps(pact) and (if result is some(packet) { packet.keeps(pact) })

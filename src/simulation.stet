@@ -8,6 +8,7 @@ import ./network { Delays, Network, Packet }
 import ./node { Message, Node, all_keep }
 import ./pact { Pact }
 import ./ratio { Ratio }
+import ./transcript { Roster, stays_matched, stays_sound }
 import ./vector { Limit }
 
 // A planner is honest if it has no lie.
@@ -62,6 +63,15 @@ spec fn Council.pact(self, limit: Limit) -> Pact {
   Pact { limit, is_liar: @planners.map(planner => planner.lie is not none) }
 }
 
+spec fn Council.roster(self, nodes: [Node], rounds: Int) -> Roster {
+  Roster {
+    nodes,
+    is_liar: @planners.map(planner => planner.lie is not none),
+    group: @group,
+    rounds,
+  }
+}
+
 spec fn honest_nodes_keep(nodes: [Node], pact: Pact) -> Bool {
   every id, node in nodes {
     if pact.trusts(id) { node.keeps(pact) }
@@ -84,21 +94,44 @@ pub fn Council.run(self, rounds: Size, delays: Delays, seed: Int) -> Outcome {
     }
   }
 
+  claim @roster(result.nodes, rounds).is_settled()
+  claim every id, node in result.nodes { node.start == @planners[id].mix }
+
   var rng = random.stream(seed, 0)
   targets = rng.sample(@honest_ids(), @group.liars)
   var network = Network(delays, targets, random.stream(seed, 1))
   var nodes = List.filled_by(@group.size, id => Node(id, @group, rounds, @planners[id].mix))
-  for id, node in nodes { @send_to_all(id, node.propose(), edit network, edit rng) }
+  spec start = @roster(nodes, rounds)
+  prove start.is_sound()
+  for id, node in nodes {
+    invariant every packet: Packet {
+      if network.holds(packet) {
+        start.is_genuine(packet)
+      } else {
+        packet.sender >= id or not start.owes(packet)
+      }
+    }
 
+    @send_to_all(id, node.propose(), edit network, edit rng)
+  }
+
+  spec var held = network
   while network.deliver() is some(packet) {
+    invariant held == network
+    invariant @roster(nodes, rounds).is_sound() and @roster(nodes, rounds).matches(network)
+    invariant every id, node in nodes { node.start == @planners[id].mix }
     invariant every limit: Limit {
       if @honest_proposals_meet(limit) {
         honest_nodes_keep(nodes, @pact(limit)) and network.keeps(@pact(limit))
       }
     }
 
+    spec (before, rest) = (@roster(nodes, rounds), network)
     replies = nodes[packet.receiver].receive(packet.sender, packet.message)
     @send_to_all(packet.receiver, replies, edit network, edit rng)
+    proof stays_sound(before, @roster(nodes, rounds), packet, replies)
+    proof stays_matched(before, @roster(nodes, rounds), packet, replies, held, rest, network)
+    spec held = network
   }
 
   if not @honest_ids().all(id => nodes[id].is_finished()) { panic("every honest node finishes") }
@@ -150,9 +183,16 @@ fn Council.send_to_all(
     }
   }
 
+  claim network.has_sent(old network, sender, messages, @group.size, @is_honest(sender))
+
   planner = @planners[sender]
-  for message in messages {
+  for at, message in messages {
+    invariant network.has_sent(old network, sender, messages[..at], @group.size, @is_honest(sender))
+
+    spec earlier = network
     for receiver in 0..@group.size {
+      invariant network.has_sent(earlier, sender, [message], receiver, @is_honest(sender))
+
       packet = Packet { sender, receiver, message }
       if planner.lie is some(lie) {
         for told in lie.distort(packet, planner.mix, @group, edit rng) {

@@ -209,3 +209,12 @@ proof fn votes_arrive(
     if part.readies[voter] is some(noted) { prove part.has_noted(voter, :ready, noted) }
   }
 }
+
+pub proof fn ready_has_cause(part: Broadcast, is_liar: [Bool], mix: Mix) {
+  require are_allowed(is_liar, part.group),
+    part.has_said(:ready, mix),
+    not part.has_echo_quorum(mix)
+  claim any voter, lies in is_liar { not lies and part.has_noted(voter, :ready, mix) }
+
+  one_is_honest(is_liar, part.readies, cast => cast == mix)
+}
