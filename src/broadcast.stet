@@ -19,7 +19,7 @@ pub type Broadcast {
   echoes: List<Mix?>,
   readies: List<Mix?>,
   // This node's own votes.
-  echoed: Mix? = none,
+  pub readonly echoed: Mix? = none,
   ready_for: Mix? = none,
   pub readonly accepted: Mix? = none,
 }

@@ -36,6 +36,10 @@ pub spec fn Node.mix_after(self, rounds: Int) -> Mix? {
   if 0 < rounds <= @moves.size { @moves[rounds - 1].mix } else { none }
 }
 
+pub spec fn Node.accepted(self, round: Int, author: Int) -> Mix? {
+  (try (try @exchanges.get(round)).broadcasts.get(author)).accepted
+}
+
 // These three mean what they do for a Broadcast.
 pub spec fn Node.has_said(self, message: Message) -> Bool {
   if message.round >= @exchanges.size { return false }

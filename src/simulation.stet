@@ -1,5 +1,6 @@
 // Runs a group of nodes, liars included, over the simulated network.
 import random
+import ./agreement { accept_alike, broadcasts_are_reliable }
 import ./fraction { Fraction }
 import ./group { Group, NodeId }
 import ./liar { Lie }
@@ -94,8 +95,12 @@ pub fn Council.run(self, rounds: Size, delays: Delays, seed: Int) -> Outcome {
     }
   }
 
-  claim @roster(result.nodes, rounds).is_settled()
+  // Each node starts from its planner's proposal.
+  spec roster = @roster(result.nodes, rounds)
   claim every id, node in result.nodes { node.start == @planners[id].mix }
+
+  // A liar can't split the honest nodes, or put words in the mouth of one.
+  claim accept_alike(roster)
 
   var rng = random.stream(seed, 0)
   targets = rng.sample(@honest_ids(), @group.liars)
@@ -134,6 +139,7 @@ pub fn Council.run(self, rounds: Size, delays: Delays, seed: Int) -> Outcome {
     spec held = network
   }
 
+  proof broadcasts_are_reliable(@roster(nodes, rounds))
   if not @honest_ids().all(id => nodes[id].is_finished()) { panic("every honest node finishes") }
   Outcome { nodes, messages: network.sent, elapsed_ms: network.now_ms }
 }
