@@ -1,7 +1,8 @@
 // What the honest nodes have in common once the network is quiet. Nothing here runs.
-part proofs/accepting
+part proofs/accepting, proofs/finishing
 
 import ./broadcast { Broadcast, Phase, accepts_if_all_echo, all_accept_or_none, is_settled }
+import ./counting { all_honest_pass }
 import ./mix { Mix }
 import ./network { Packet }
 import ./node { Message }

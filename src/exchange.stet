@@ -24,6 +24,26 @@ pub type Exchange {
   claim every author, broadcast in @broadcasts {
     broadcast.group == @group and broadcast.author == author
   }
+  claim every report in @reports {
+    if report is some(listed) { lists_quorum(listed, @group) }
+  }
+  // It reports as soon as it has accepted a quorum of proposals, and lists no others.
+  claim if @reported is some(listed) {
+    lists_quorum(listed, @group) and @can_confirm(listed)
+  } else {
+    @broadcasts.count(broadcast => broadcast.accepted is not none) < @group.size - @group.liars
+  }
+
+pub spec fn Exchange.can_confirm(self, report: Report) -> Bool {
+  every author, broadcast in @broadcasts {
+    report.get(author) != true or broadcast.accepted is not none
+  }
+}
+
+pub spec fn Exchange.has_witnesses(self) -> Bool {
+  @reports.count(report => report is some(listed) and @can_confirm(listed))
+    >= @group.size - @group.liars
+}
 
 pub spec fn Statement.keeps(self, pact: Pact) -> Bool {
   if self is :relay(_, proposal) { pact.allows(proposal.author, proposal.mix) }
@@ -152,6 +172,7 @@ fn is_quorum(report: Report, group: Group) -> Bool {
 
 // Returns every proposal that has been accepted, once there are enough witnesses to act on them.
 pub fn Exchange.view(self) -> List<Proposal>? {
+  claim (result is not none) == @has_witnesses()
   claim every pact: Pact {
     if pact.fits(@group) and @keeps(pact) and result is some(view) {
       breaking(view, pact.limit) <= @group.liars
@@ -176,6 +197,8 @@ pub fn Exchange.view(self) -> List<Proposal>? {
 }
 
 fn Exchange.has_accepted_all(self, report: Report) -> Bool {
+  claim result == @can_confirm(report)
+
   for author, is_listed in report {
     if is_listed and @broadcasts[author].accepted is none { return false }
   }

@@ -62,6 +62,11 @@ pub spec fn Node.has_echo_quorum(self, round: Int, proposal: Proposal) -> Bool {
   0 <= round < @exchanges.size and @exchanges[round].has_echo_quorum(proposal)
 }
 
+// It has moved in every round that it can.
+pub spec fn Node.is_up_to_date(self) -> Bool {
+  @moves.size == @exchanges.size or not @exchanges[@moves.size].has_witnesses()
+}
+
 pub spec fn Node.is_blank(self) -> Bool {
   @moves.size == 0 and every exchange in @exchanges { exchange.is_blank() }
 }
@@ -114,7 +119,7 @@ pub spec fn all_keep(messages: [Message], pact: Pact) -> Bool {
 pub fn Node.new(id: NodeId, group: Group, rounds: Size, mix: Mix) -> Node {
   require id < group.size
   claim result.id == id and result.group == group and result.exchanges.size == rounds
-  claim result.start == mix and result.is_blank()
+  claim result.start == mix and result.is_blank() and result.is_up_to_date()
   claim every pact: Pact {
     if mix.meets(pact.limit) { result.keeps(pact) }
   }
@@ -144,6 +149,7 @@ pub fn Node.receive(edit self, sender: NodeId, message: Message) -> List<Message
   claim @id == old @id and @group == old @group and @start == old @start
   claim @exchanges.size == old @exchanges.size
   claim @has_heard(old self, sender, message, result)
+  claim if (old self).is_up_to_date() { @is_up_to_date() }
 
   // Nothing that a liar sends, at any time, makes the node break a pact.
   claim every pact: Pact {

@@ -1,6 +1,6 @@
 // Runs a group of nodes, liars included, over the simulated network.
 import random
-import ./agreement { accept_alike, broadcasts_are_reliable }
+import ./agreement { accept_alike, broadcasts_are_reliable, honest_nodes_finish }
 import ./fraction { Fraction }
 import ./group { Group, NodeId }
 import ./liar { Lie }
@@ -102,6 +102,11 @@ pub fn Council.run(self, rounds: Size, delays: Delays, seed: Int) -> Outcome {
   // A liar can't split the honest nodes, or put words in the mouth of one.
   claim accept_alike(roster)
 
+  // Every honest node finishes, even if the liars say nothing.
+  claim every id, node in result.nodes {
+    if @is_honest(id) { node.moves.size == rounds }
+  }
+
   var rng = random.stream(seed, 0)
   targets = rng.sample(@honest_ids(), @group.liars)
   var network = Network(delays, targets, random.stream(seed, 1))
@@ -124,7 +129,7 @@ pub fn Council.run(self, rounds: Size, delays: Delays, seed: Int) -> Outcome {
   while network.deliver() is some(packet) {
     invariant held == network
     invariant @roster(nodes, rounds).is_sound() and @roster(nodes, rounds).matches(network)
-    invariant every id, node in nodes { node.start == @planners[id].mix }
+    invariant every id, node in nodes { node.start == @planners[id].mix and node.is_up_to_date() }
     invariant every limit: Limit {
       if @honest_proposals_meet(limit) {
         honest_nodes_keep(nodes, @pact(limit)) and network.keeps(@pact(limit))
@@ -140,7 +145,7 @@ pub fn Council.run(self, rounds: Size, delays: Delays, seed: Int) -> Outcome {
   }
 
   proof broadcasts_are_reliable(@roster(nodes, rounds))
-  if not @honest_ids().all(id => nodes[id].is_finished()) { panic("every honest node finishes") }
+  proof honest_nodes_finish(@roster(nodes, rounds), rounds)
   Outcome { nodes, messages: network.sent, elapsed_ms: network.now_ms }
 }
 
