@@ -1,8 +1,10 @@
 // What the honest nodes have in common once the network is quiet. Nothing here runs.
-part proofs/accepting, proofs/finishing
+part proofs/accepting, proofs/finishing, proofs/witnesses
 
 import ./broadcast { Broadcast, Phase, accepts_if_all_echo, all_accept_or_none, is_settled }
-import ./counting { all_honest_pass }
+import ./counting { all_honest_pass, honest_overlap }
+import ./exchange { Report, covers, lists_quorum }
+import ./group { Group }
 import ./mix { Mix }
 import ./network { Packet }
 import ./node { Message }
@@ -24,4 +26,27 @@ pub spec fn accept_alike(roster: Roster) -> Bool {
       }
     }
   }
+}
+
+// What two honest nodes act on in a round never has two mixes from one author, and has the same
+// proposals from a quorum of authors.
+pub spec fn act_alike(roster: Roster) -> Bool {
+  every one, node in roster.nodes {
+    every other, peer in roster.nodes {
+      every round, move in node.moves {
+        if roster.trusts(one) and roster.trusts(other) and round < peer.moves.size {
+          views_agree(move.view, peer.moves[round].view, roster.group)
+        }
+      }
+    }
+  }
+}
+
+spec fn views_agree(view: [Proposal], other: [Proposal], group: Group) -> Bool {
+  (every a in view {
+    every b in other { a.author != b.author or a.mix == b.mix }
+  })
+    and any listed: Report {
+      lists_quorum(listed, group) and covers(view, listed) and covers(other, listed)
+    }
 }

@@ -40,6 +40,31 @@ pub spec fn Exchange.can_confirm(self, report: Report) -> Bool {
   }
 }
 
+// The view has only proposals that it has accepted, by author, and all that a quorum of reports
+// list.
+pub spec fn Exchange.supports(self, view: [Proposal]) -> Bool {
+  (every proposal in view {
+    proposal.author < @broadcasts.size and @broadcasts[proposal.author].accepted == proposal.mix
+  })
+    and is_by_author(view)
+    and @reports.count(report => report is some(listed) and covers(view, listed))
+      >= @group.size - @group.liars
+}
+
+pub spec fn is_by_author(view: [Proposal]) -> Bool {
+  every later in 0..view.size {
+    every earlier in 0..later { view[earlier].author < view[later].author }
+  }
+}
+
+pub spec fn covers(view: [Proposal], report: Report) -> Bool {
+  every author, is_listed in report {
+    if is_listed {
+      any proposal in view { proposal.author == author }
+    }
+  }
+}
+
 pub spec fn Exchange.has_witnesses(self) -> Bool {
   @reports.count(report => report is some(listed) and @can_confirm(listed))
     >= @group.size - @group.liars
@@ -120,6 +145,10 @@ pub fn Exchange.hear(edit self, sender: NodeId, statement: Statement) -> List<St
   // It deals with the statement. It notes nothing else, says only what it returns, and takes
   // nothing back.
   claim not @awaits(sender, statement)
+  claim every view: List<Proposal> {
+    if (old self).supports(view) { @supports(view) }
+  }
+
   claim every said: Statement {
     @has_said(said) == ((old self).has_said(said) or result.has(said))
   }
@@ -173,6 +202,7 @@ fn is_quorum(report: Report, group: Group) -> Bool {
 // Returns every proposal that has been accepted, once there are enough witnesses to act on them.
 pub fn Exchange.view(self) -> List<Proposal>? {
   claim (result is not none) == @has_witnesses()
+  claim if result is some(view) { @supports(view) }
   claim every pact: Pact {
     if pact.fits(@group) and @keeps(pact) and result is some(view) {
       breaking(view, pact.limit) <= @group.liars
@@ -184,6 +214,17 @@ pub fn Exchange.view(self) -> List<Proposal>? {
 
   var proposals = List<Proposal>()
   for author, broadcast in @broadcasts {
+    invariant is_by_author(proposals)
+    invariant every proposal in proposals {
+      proposal.author < author and @broadcasts[proposal.author].accepted == proposal.mix
+    }
+
+    invariant every done in 0..author {
+      if @broadcasts[done].accepted is not none {
+        any proposal in proposals { proposal.author == done }
+      }
+    }
+
     invariant every pact: Pact {
       if pact.fits(@group) and @keeps(pact) {
         breaking(proposals, pact.limit) <= pact.is_liar[..author].count(lies => lies)

@@ -29,6 +29,7 @@ pub type Node {
   claim every exchange in @exchanges { exchange.group == @group }
   claim @id < @group.size and @moves.size <= @exchanges.size
   claim @mix == if @moves.size == 0 { @start } else { @moves[@moves.size - 1].mix }
+  claim every round, move in @moves { @exchanges[round].supports(move.view) }
 
 // The mix that it takes into that round, if it has got so far.
 pub spec fn Node.mix_after(self, rounds: Int) -> Mix? {
@@ -181,6 +182,7 @@ pub fn Node.receive(edit self, sender: NodeId, message: Message) -> List<Message
 
 fn Node.move(edit self, view: [Proposal]) {
   require @moves.size < @exchanges.size
+  proved require @exchanges[@moves.size].supports(view)
   claim @id == old @id
     and @group == old @group
     and @start == old @start

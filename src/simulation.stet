@@ -1,6 +1,8 @@
 // Runs a group of nodes, liars included, over the simulated network.
 import random
-import ./agreement { accept_alike, broadcasts_are_reliable, honest_nodes_finish }
+import ./agreement {
+  accept_alike, act_alike, broadcasts_are_reliable, honest_nodes_finish, views_overlap,
+}
 import ./fraction { Fraction }
 import ./group { Group, NodeId }
 import ./liar { Lie }
@@ -100,7 +102,7 @@ pub fn Council.run(self, rounds: Size, delays: Delays, seed: Int) -> Outcome {
   claim every id, node in result.nodes { node.start == @planners[id].mix }
 
   // A liar can't split the honest nodes, or put words in the mouth of one.
-  claim accept_alike(roster)
+  claim accept_alike(roster) and act_alike(roster)
 
   // Every honest node finishes, even if the liars say nothing.
   claim every id, node in result.nodes {
@@ -145,6 +147,7 @@ pub fn Council.run(self, rounds: Size, delays: Delays, seed: Int) -> Outcome {
   }
 
   proof broadcasts_are_reliable(@roster(nodes, rounds))
+  proof views_overlap(@roster(nodes, rounds))
   proof honest_nodes_finish(@roster(nodes, rounds), rounds)
   Outcome { nodes, messages: network.sent, elapsed_ms: network.now_ms }
 }
