@@ -4,14 +4,15 @@
 import cli
 import io
 import system
+import ./agreement { areas_overlap }
 import ./fraction { Fraction }
 import ./group { smallest_group }
 import ./liar { Lie }
-import ./middle { rounds_needed }
+import ./middle { rounds_needed, spread_after }
 import ./mix { Mix }
 import ./network { Delays }
 import ./report
-import ./simulation { Council, Planner }
+import ./simulation { Council, Planner, ends_within_more }
 
 // Simulates planning nodes that agree on a water supply mix, though some of them may lie.
 //
@@ -98,6 +99,13 @@ fn run(options: Options) {
   outcome = council.run(rounds, options.network, options.seed)
   for round in 0..rounds {
     Console.print(report.polygons(council, outcome, round, notation))
+  }
+
+  // There were enough rounds, so the check is only for the step that isn't proved.
+  prove if areas_overlap(council.roster(outcome.nodes, rounds)) {
+    council.ends_within(outcome, tolerance.value())
+  } by {
+    ends_within_more(council, outcome, spread_after(rounds), tolerance.value())
   }
 
   if not council.has_agreed(outcome, tolerance) {

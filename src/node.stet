@@ -3,8 +3,8 @@
 // itself included.
 import ./exchange { Exchange, Statement }
 import ./group { Group, NodeId }
-import ./middle { simple_middle }
-import ./mix { Mix }
+import ./middle { is_central_among, simple_middle }
+import ./mix { Mix, Source, all_meet }
 import ./pact { Pact }
 import ./polygon { Polygon }
 import ./safe_area { Proposal, breaking, safe_area }
@@ -15,6 +15,12 @@ pub data Message { round: Size, statement: Statement }
 
 // What a node saw in one round, and where it moved.
 pub data Move { view: List<Proposal>, area: Polygon, mix: Mix }
+
+pub spec fn Move.follows_rules(self, group: Group) -> Bool {
+  (every limit: Limit {
+    if breaking(@view, limit) <= group.liars { all_meet(@area.corners, limit) }
+  }) and every source: Source { is_central_among(@mix, @area.corners, source) }
+}
 
 pub type Node {
   pub readonly id: NodeId,
@@ -30,6 +36,7 @@ pub type Node {
   claim @id < @group.size and @moves.size <= @exchanges.size
   claim @mix == if @moves.size == 0 { @start } else { @moves[@moves.size - 1].mix }
   claim every round, move in @moves { @exchanges[round].supports(move.view) }
+  claim every move in @moves { move.follows_rules(@group) }
 
 // The mix that it takes into that round, if it has got so far.
 pub spec fn Node.mix_after(self, rounds: Int) -> Mix? {

@@ -35,3 +35,14 @@ test "the safe area is what one liar can't account for" (spots: [Spot; 6]) {
 test "the safe area is what two liars can't account for" (spots: [Spot; 9]) {
   check_against_depth(spots[..each(7..=9)], 2)
 }
+
+// The proof that the nodes converge rests on this.
+test "two views that share 3f + 1 proposals have safe areas that meet" (spots: [Spot; 11]) {
+  liars = each(0..=2)
+  proposals = proposed(mixes_at(spots))
+  for extra in 1..=2 {
+    first = safe_area(proposals[..3 * liars + 1 + extra], liars)
+    second = safe_area(proposals[extra..3 * liars + 1 + 2 * extra], liars)
+    expect first.intersect(second) is not none
+  }
+}

@@ -1,16 +1,18 @@
 // Runs a group of nodes, liars included, over the simulated network.
 import random
 import ./agreement {
-  accept_alike, act_alike, broadcasts_are_reliable, honest_nodes_finish, views_overlap,
+  accept_alike, act_alike, are_within, areas_overlap, broadcasts_are_reliable, honest_nodes_finish,
+  nodes_converge, views_overlap,
 }
 import ./fraction { Fraction }
 import ./group { Group, NodeId }
 import ./liar { Lie }
+import ./middle { spread_after }
 import ./mix { Mix, Source, are_close, spread, stay_close }
 import ./network { Delays, Network, Packet }
 import ./node { Message, Node, all_keep }
 import ./pact { Pact }
-import ./ratio { Ratio }
+import ./ratio { Ratio, chain }
 import ./transcript { Roster, stays_matched, stays_sound }
 import ./vector { Limit }
 
@@ -66,7 +68,7 @@ spec fn Council.pact(self, limit: Limit) -> Pact {
   Pact { limit, is_liar: @planners.map(planner => planner.lie is not none) }
 }
 
-spec fn Council.roster(self, nodes: [Node], rounds: Int) -> Roster {
+pub spec fn Council.roster(self, nodes: [Node], rounds: Int) -> Roster {
   Roster {
     nodes,
     is_liar: @planners.map(planner => planner.lie is not none),
@@ -109,6 +111,13 @@ pub fn Council.run(self, rounds: Size, delays: Delays, seed: Int) -> Outcome {
     if @is_honest(id) { node.moves.size == rounds }
   }
 
+  // If their safe areas overlap, each round brings them closer, as `rounds_needed` counts on.
+  claim if areas_overlap(roster) {
+    every done in 0..=rounds { are_within(roster, done, spread_after(done)) }
+  }
+
+  claim if areas_overlap(roster) { @ends_within(result, spread_after(rounds)) }
+
   var rng = random.stream(seed, 0)
   targets = rng.sample(@honest_ids(), @group.liars)
   var network = Network(delays, targets, random.stream(seed, 1))
@@ -149,7 +158,17 @@ pub fn Council.run(self, rounds: Size, delays: Delays, seed: Int) -> Outcome {
   proof broadcasts_are_reliable(@roster(nodes, rounds))
   proof views_overlap(@roster(nodes, rounds))
   proof honest_nodes_finish(@roster(nodes, rounds), rounds)
-  Outcome { nodes, messages: network.sent, elapsed_ms: network.now_ms }
+  prove every done in 0..=rounds {
+    if areas_overlap(@roster(nodes, rounds)) {
+      are_within(@roster(nodes, rounds), done, spread_after(done))
+    }
+  } by {
+    nodes_converge(@roster(nodes, rounds), done)
+  }
+
+  outcome = Outcome { nodes, messages: network.sent, elapsed_ms: network.now_ms }
+  proof last_mixes_are_final(self, outcome, rounds, spread_after(rounds))
+  outcome
 }
 
 // No two honest nodes' mixes differ by more than `gap` in any share.
@@ -162,6 +181,27 @@ pub spec fn Council.ends_within(self, outcome: Outcome, gap: Ratio) -> Bool {
         }
       }
     }
+  }
+}
+
+proof fn last_mixes_are_final(council: Council, outcome: Outcome, rounds: Int, gap: Ratio) {
+  require every id, node in outcome.nodes {
+    if council.is_honest(id) { node.mix_after(rounds) == node.mix }
+  }
+
+  claim if are_within(council.roster(outcome.nodes, rounds), rounds, gap) {
+    council.ends_within(outcome, gap)
+  }
+}
+
+pub proof fn ends_within_more(council: Council, outcome: Outcome, gap: Ratio, wider: Ratio) {
+  require council.ends_within(outcome, gap), gap.at_most(wider)
+  claim council.ends_within(outcome, wider)
+
+  prove every smaller: Ratio {
+    if smaller.at_most(gap) { smaller.at_most(wider) }
+  } by {
+    chain(smaller, gap, wider)
   }
 }
 

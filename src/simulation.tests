@@ -35,6 +35,7 @@ fn checked_run(council: Council, tolerance: Fraction, delays: Delays, seed: Int)
 
       for other in moves {
         expect move.view.count(proposal => other.view.has(proposal)) >= council.group.quorum()
+        expect move.area.intersect(other.area) is not none
       }
     }
 
