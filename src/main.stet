@@ -84,7 +84,8 @@ fn parse_tolerance(text: Str) -> Fraction {
   fail Invalid { message: "--tolerance has to be above 0 and at most 1, as in 1/1000 or 0.1%" }
 }
 
-fn run(options: Options) {
+// It can't reach a clock, a file or fresh random numbers, so the same options print the same run.
+fn run(options: Options) uses Console {
   // Final mixes are never printed unless they're within the tolerance.
   claim before report.closing(council, outcome) {
     last parse_tolerance returned tolerance and council.ends_within(outcome, tolerance.value())
