@@ -133,6 +133,8 @@ fn is_past_margins(share: Fraction, range: Range) -> Bool {
   width = range.width()
   gap = width.mul(margin)
   (below, above) = (share.sub(range.low), range.high.sub(share))
+
+  // One step for each end of the range.
   proof {
     (own, low, high) = (share.value(), range.low.value(), range.high.value())
     leaves_margin(high.minus(low), width.value(), gap.value(), below.value(), own.minus(low))
@@ -171,7 +173,6 @@ fn exact_middle(corners: [Mix]) -> Mix {
     find_ends(points, zs, :desalination, ends.z.value())
   }
 
-  prove middle.total() == 6 * points[0].total()
   mix = Mix.of_ratio(middle)
   prove every source: Source { is_central_among(mix, corners, source) } by {
     middle_is_central(corners, points, ends, middle, mix, source)

@@ -1,7 +1,7 @@
 // A water supply mix: the shares of reservoirs, groundwater and desalination.
 import big { Integer }
 import ./fraction { Fraction, divide_exactly, gcd }
-import ./ratio { Ratio, chain, minus_keeps_order }
+import ./ratio { Ratio, minus_keeps_order }
 import ./vector { Limit, Vector }
 
 pub type Source = reservoirs | groundwater | desalination
@@ -194,14 +194,10 @@ pub fn spread(mixes: [Mix]) -> Fraction {
 
   var widest = Fraction.of(0, 1)
   for at, source in Source.all {
-    invariant every done in Source.all[..at] { are_close(mixes, done, widest.value()) }
-
     width = width_of(mixes, source)
     proof stay_close(mixes, source, width.value(), widest.value())
     prove every done in Source.all[..at] {
       if widest.value().at_most(width.value()) { are_close(mixes, done, width.value()) }
-    } by {
-      stay_close(mixes, done, widest.value(), width.value())
     }
 
     if width.exceeds(widest) { widest = width }
@@ -222,12 +218,11 @@ fn width_of(mixes: [Mix], source: Source) -> Fraction {
     }
   } by {
     minus_keeps_order(a.takes(source), b.takes(source), high, low)
-    chain(a.takes(source).minus(b.takes(source)), high.minus(low), width.value())
   }
 
   width
 }
 
-pub proof fn stay_close(mixes: [Mix], source: Source, gap: Ratio, wider: Ratio) {
+proof fn stay_close(mixes: [Mix], source: Source, gap: Ratio, wider: Ratio) {
   claim if are_close(mixes, source, gap) and gap.at_most(wider) { are_close(mixes, source, wider) }
 }

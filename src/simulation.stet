@@ -8,11 +8,11 @@ import ./fraction { Fraction }
 import ./group { Group, NodeId }
 import ./liar { Lie }
 import ./middle { spread_after }
-import ./mix { Mix, Source, are_close, spread, stay_close }
+import ./mix { Mix, Source, are_close, spread }
 import ./network { Delays, Network, Packet }
 import ./node { Message, Node, all_keep }
 import ./pact { Pact }
-import ./ratio { Ratio, chain }
+import ./ratio { Ratio }
 import ./transcript { Roster, stays_matched, stays_sound }
 import ./vector { Limit }
 
@@ -200,8 +200,6 @@ pub proof fn ends_within_more(council: Council, outcome: Outcome, gap: Ratio, wi
 
   prove every smaller: Ratio {
     if smaller.at_most(gap) { smaller.at_most(wider) }
-  } by {
-    chain(smaller, gap, wider)
   }
 }
 
@@ -216,8 +214,6 @@ pub fn Council.has_agreed(self, outcome: Outcome, tolerance: Fraction) -> Bool {
   widest = spread(mixes)
   prove every source: Source {
     if widest.value().at_most(tolerance.value()) { are_close(mixes, source, tolerance.value()) }
-  } by {
-    stay_close(mixes, source, widest.value(), tolerance.value())
   }
 
   not widest.exceeds(tolerance)
@@ -240,9 +236,7 @@ fn Council.send_to_all(
   claim network.has_sent(old network, sender, messages, @group.size, @is_honest(sender))
 
   planner = @planners[sender]
-  for at, message in messages {
-    invariant network.has_sent(old network, sender, messages[..at], @group.size, @is_honest(sender))
-
+  for message in messages {
     spec earlier = network
     for receiver in 0..@group.size {
       invariant network.has_sent(earlier, sender, [message], receiver, @is_honest(sender))

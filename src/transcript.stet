@@ -135,6 +135,8 @@ proof fn new_ready_is_backed(
         after.is_liar,
         proposal.mix,
       )
+
+      // It noted an honest vote, which was cast before this packet arrived.
       prove any voter, lies in after.is_liar { not lies and node.has_noted(voter, message) }
       prove any voter, earlier in before.nodes {
         before.trusts(voter) and earlier.has_said(message)

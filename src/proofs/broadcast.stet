@@ -41,7 +41,6 @@ pub proof fn all_accept_or_none(
   claim any id, part in parts { not is_liar[id] and part.has_said(:echo, mix) }
 
   one_is_honest(is_liar, parts[one].readies, cast => cast == mix)
-  prove has_backing(parts, is_liar, mix)
   backing_has_honest_echo(parts, is_liar, group, mix)
   prove every id, part in parts {
     if not is_liar[id] { part.ready_for == mix }
@@ -87,12 +86,7 @@ pub proof fn accepts_if_all_echo(
     if part.ready_for is some(own) {
       backing_has_honest_echo(parts, is_liar, group, own)
     } else {
-      prove every voter, lies in is_liar { lies or part.echoes[voter] == mix } by {
-        votes_arrive(parts, is_liar, group, voter, id, mix)
-      }
-
       all_honest_pass(is_liar, part.echoes, cast => cast == mix)
-      prove part.has_echo_quorum(mix)
     }
   }
 
@@ -113,18 +107,8 @@ proof fn accepts_if_all_are_ready(
   part = parts[one]
   if part.accepted is some(accepted) {
     one_is_honest(is_liar, part.readies, cast => cast == accepted)
-    prove every voter, lies in is_liar {
-      lies or part.readies[voter] != accepted or accepted == mix
-    } by {
-      votes_arrive(parts, is_liar, group, voter, one, accepted)
-    }
   } else {
-    prove every voter, lies in is_liar { lies or part.readies[voter] == mix } by {
-      votes_arrive(parts, is_liar, group, voter, one, mix)
-    }
-
     all_honest_pass(is_liar, part.readies, cast => cast == mix)
-    prove tally(part.readies, mix) > 2 * group.liars
   }
 }
 
@@ -159,6 +143,7 @@ proof fn only_one_has_backing(
     prove every voter, lies in is_liar {
       lies or first.echoes[voter] != mix or second.echoes[voter] != other or mix == other
     } by {
+      // Both nodes have that voter's one echo.
       votes_arrive(parts, is_liar, group, voter, a, mix)
       votes_arrive(parts, is_liar, group, voter, b, other)
     }
@@ -175,11 +160,6 @@ proof fn backing_has_honest_echo(parts: [Broadcast], is_liar: [Bool], group: Gro
     }
   } by {
     one_is_honest(is_liar, first.echoes, cast => cast == mix)
-    prove every voter, lies in is_liar {
-      lies or first.echoes[voter] != mix or parts[voter].has_said(:echo, mix)
-    } by {
-      votes_arrive(parts, is_liar, group, voter, a, mix)
-    }
   }
 }
 
@@ -205,8 +185,6 @@ proof fn votes_arrive(
   if not is_liar[voter] and not is_liar[counter] {
     prove not (own.has_said(:echo, mix) and part.awaits(voter, :echo))
     prove not (own.has_said(:ready, mix) and part.awaits(voter, :ready))
-    if part.echoes[voter] is some(noted) { prove part.has_noted(voter, :echo, noted) }
-    if part.readies[voter] is some(noted) { prove part.has_noted(voter, :ready, noted) }
   }
 }
 

@@ -12,8 +12,6 @@ pub proof fn nodes_converge(roster: Roster, rounds: Int) {
           a.takes(source).minus(b.takes(source)).at_most(spread_after(0))
         }
       }
-    } by {
-      shares_are_within_one(a, b, source)
     }
   } else {
     nodes_converge(roster, rounds - 1)
@@ -36,10 +34,6 @@ pub proof fn nodes_converge(roster: Roster, rounds: Int) {
   }
 }
 
-proof fn shares_are_within_one(a: Mix, b: Mix, source: Source) {
-  claim a.takes(source).minus(b.takes(source)).at_most(Ratio { above: 1, below: 1 })
-}
-
 proof fn pair_converges(roster: Roster, round: Size, one: Int, other: Int, source: Source) {
   require roster.is_seated(),
     accept_alike(roster),
@@ -53,7 +47,8 @@ proof fn pair_converges(roster: Roster, round: Size, one: Int, other: Int, sourc
   claim move.mix.takes(source).minus(other_move.mix.takes(source)).at_most(spread_after(round + 1))
 
   last = honest_mixes(roster, round)
-  prove are_close(last, source, spread_after(round))
+
+  // Both nodes' areas lie among those mixes.
   moves_fairly(roster, round, one)
   moves_fairly(roster, round, other)
   round_shrinks_gap(

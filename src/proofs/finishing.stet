@@ -69,6 +69,7 @@ proof fn sends_report(roster: Roster, round: Size, id: Int) {
     prove roster.nodes[id].accepted(round, author) == roster.nodes[author].mix_after(round)
   }
 
+  // So it has accepted enough to report.
   all_honest_pass(roster.is_liar, exchange.broadcasts, broadcast => broadcast.accepted is not none)
 }
 

@@ -63,6 +63,7 @@ proof fn stays_well_inside(share: Ratio, low: Ratio, high: Ratio, a: Ratio, b: R
   require is_well_inside(share, low, high), share.equals(a), low.equals(b), high.equals(c)
   claim is_well_inside(a, b, c)
 
+  // Swaps each number for its equal, first in the margin and then in the room on each side.
   part = Ratio { above: 3, below: 10 }
   minus_keeps_order(c, b, high, low)
   times_keeps_order(c.minus(b), high.minus(low), part)
@@ -99,6 +100,7 @@ proof fn central_in_range(
       least.takes(source).at_most(corner.takes(source))
         and corner.takes(source).at_most(most.takes(source))
     } by {
+      // One step for each end of the range.
       chain(least.takes(source), low, corner.takes(source))
       chain(corner.takes(source), high, most.takes(source))
     }
@@ -191,13 +193,7 @@ proof fn leaves_margin(
   }
 
   part = Ratio { above: 3, below: 10 }
-  prove margin.value().equals(part)
-  times_keeps_order(exact_width, width, part)
-  prove width.times(part).equals(width.times(margin.value()))
-  chain(exact_width.times(part), width.times(part), width.times(margin.value()))
   chain(exact_width.times(part), width.times(margin.value()), gap)
-  chain(exact_width.times(part), gap, room)
-  chain(exact_width.times(part), room, exact_room)
 }
 
 proof fn find_ends(points: [Vector], numbers: [Integer], source: Source, ends: Int) {

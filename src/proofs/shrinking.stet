@@ -87,13 +87,10 @@ proof fn polygon_is_no_wider(last: [Mix], source: Source, gap: Ratio, high: Mix,
       limits_bound_shares(a, source, ceiling)
     }
 
-    prove all_meet(last, at_most(source, ceiling))
     limits_bound_shares(high, source, ceiling)
-    prove floor.at_most(b.takes(source))
     limits_bound_shares(b, source, floor)
   }
 
-  prove all_meet(last, at_least(source, floor))
   limits_bound_shares(low, source, floor)
 }
 
@@ -129,6 +126,7 @@ proof fn ranges_pull_together(
   require low.at_most(other_high), high.minus(other_low).at_most(gap)
   claim share.minus(other).at_most(gap.times(Ratio { above: 7, below: 10 }))
 
+  // Each share is held 3/10 of the way toward the overlap, where those 3/10 cancel out.
   (most, least) = (blend(high, low), blend(other_low, other_high))
   prove share.at_most(most) by { between_blends(share, low, high) }
   prove least.at_most(other) by { between_blends(other, other_low, other_high) }
@@ -175,9 +173,5 @@ proof fn one_more_round(rounds: Int, last: Ratio, next: Ratio) {
   claim spread_after(rounds + 1).at_most(next)
 
   part = Ratio { above: 7, below: 10 }
-  prove kept_each_round.value().equals(part)
   times_keeps_order(spread_after(rounds), last, part)
-  prove last.times(part).equals(last.times(kept_each_round.value()))
-  chain(spread_after(rounds + 1), last.times(part), last.times(kept_each_round.value()))
-  chain(spread_after(rounds + 1), last.times(kept_each_round.value()), next)
 }
