@@ -1,4 +1,6 @@
 // Runs a group of nodes, liars included, over the simulated network.
+part proofs/simulation
+
 import random
 import ./agreement {
   accept_alike, act_alike, are_within, areas_overlap, broadcasts_are_reliable, honest_nodes_finish,
@@ -53,6 +55,10 @@ pub fn Council.honest_ids(self) -> List<NodeId> {
   }
 
   ids
+}
+
+spec fn Council.is_honest(self, id: Int) -> Bool {
+  0 <= id < @planners.size and @planners[id].lie is none
 }
 
 spec fn Council.honest_proposals_meet(self, limit: Limit) -> Bool {
@@ -182,29 +188,6 @@ pub spec fn Council.ends_within(self, outcome: Outcome, gap: Ratio) -> Bool {
       }
     }
   }
-}
-
-proof fn last_mixes_are_final(council: Council, outcome: Outcome, rounds: Int, gap: Ratio) {
-  require every id, node in outcome.nodes {
-    if council.is_honest(id) { node.mix_after(rounds) == node.mix }
-  }
-
-  claim if are_within(council.roster(outcome.nodes, rounds), rounds, gap) {
-    council.ends_within(outcome, gap)
-  }
-}
-
-pub proof fn ends_within_more(council: Council, outcome: Outcome, gap: Ratio, wider: Ratio) {
-  require council.ends_within(outcome, gap), gap.at_most(wider)
-  claim council.ends_within(outcome, wider)
-
-  prove every smaller: Ratio {
-    if smaller.at_most(gap) { smaller.at_most(wider) }
-  }
-}
-
-spec fn Council.is_honest(self, id: Int) -> Bool {
-  0 <= id < @planners.size and @planners[id].lie is none
 }
 
 pub fn Council.has_agreed(self, outcome: Outcome, tolerance: Fraction) -> Bool {
