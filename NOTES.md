@@ -18,7 +18,7 @@
 4. Every honest node finishes, even if the liars say nothing.
 5. The honest nodes' final mixes differ by no more than the tolerance in any share.
 6. A liar can't get two honest nodes to accept different mixes from it in one round, or put words
-   in an honest node's mouth.
+   in an honest node's mouth. What one honest node accepts, they all do in the end.
 7. The same command prints the same run.
 
 ## Other rules that a user would notice
@@ -31,4 +31,6 @@
 - A node rounds its new mix to whole percentages, or else to more places, if that keeps it in the
   common area and near the middle. Desalination takes what the rounding leaves. An area that's only a
   segment or a point seldom allows rounding, so a final fraction can have hundreds of digits.
+- If a bug ever left the final mixes further apart than the tolerance, the command would print the
+  rounds, and then stop with a panic in place of the final mixes.
 - A liar may sway where in the honest polygon the nodes end up, but never take them outside it.

@@ -50,21 +50,41 @@ With one liar, 80 nodes take about 20 s.
    as far apart as they were (src/middle.stet).
 
 ## What's proved, and what's tested
-**Proved,** for every run that returns:
+**Proved,** for groups of any size, on every network and seed, and for every run that returns:
 - A mix's three shares are exact fractions, never negative, that add up to one.
 - An honest node's mix, after each round and at the end, lies within the polygon of the honest
-  starting proposals. The part about a node's rules covers any order of delivery and anything that a
-  liar could send, so long as the network names each message's true sender.
+  starting proposals.
 - A group is refused exactly when it has fewer than 4N + 1 nodes for N stated liars, or more than N
   real ones.
+- By the time that the network is quiet, every honest node has finished, even if the liars said
+  nothing.
+- By then, the honest nodes have all accepted the same mix from a liar in a round, or all none. From
+  an honest node they've accepted the mix that it really held.
+- In each round, any two honest nodes act on the same proposals from all but at most N of the nodes,
+  and never on different mixes from one node.
+- A node's new mix is at least 3/10 of the way in from both ends of its common area, in each share.
+- **If** any two honest nodes' common areas overlap in each round, then after r rounds their mixes
+  differ by at most (7/10)^r in any share, and the final mixes are within the tolerance. That they
+  overlap is only tested.
 
-**Checked on every run,** with a panic if it fails: every honest node finishes, a common area is never
-empty, no mix is built from a negative part or from nothing, and reducing a fraction leaves no
-remainder.
+Most of these are claims on `Council.run` in src/simulation.stet, in the terms of
+src/agreement.stet. Their arguments allow for any order of delivery and anything that a liar could
+send, so long as the network names each message's true sender and loses nothing between honest
+nodes. They start from the proposals and the tolerance as they were read, and stop at the values that
+are handed over to be printed.
+
+**Checked on every run,** with a panic (exit code 101) if it fails:
+- The final mixes are within the tolerance. The check is proved to cover every pair of honest nodes
+  and every share, and to come before the final mixes are printed.
+- A node has heard more than 3N proposals when it moves, and their common area isn't empty.
+- No mix is built from a negative part or from nothing, and reducing a fraction leaves no remainder.
 
 **Only tested:**
-- The final mixes are within the tolerance, and each round shrinks the spread as promised.
-- Honest nodes never accept different mixes from one liar in a round.
-- The polygons and the common area are no smaller than they should be. They're compared with a plain
-  model on generated points.
-- The command line is read correctly, the text shows what the nodes did, and a seed repeats its run.
+- A run comes to an end, and none of those checks fails.
+- Two honest nodes' common areas overlap. That follows from Helly's theorem if the polygons and the
+  common area are no smaller than they should be, so they're compared with a plain model on generated
+  points.
+- The command line is read correctly, and the text shows what the nodes did. test/polygons.py works
+  out every polygon in some runs with up to three liars, by its own geometry.
+- The same command prints the same run. The compiler also keeps the clock, files and unseeded random
+  numbers out of a run.
