@@ -37,6 +37,22 @@ test "every round is printed, in percentages by default" with scenarios {
   })
 }
 
+test "nine nodes that are kept apart finish, in numbers of under 100 digits" with scenarios {
+  with_tool(() => {
+    plans = [
+      "stubborn:25%,50%,25% 0%,50%,50% forger:25%,0%,75% 25%,0%,75% 50%,0%,50%",
+      "25%,75%,0% 0%,100%,0% 0%,25%,75% 75%,25%,0%",
+    ].join(" ")
+
+    // The looser tolerance comes first, so that runaway digits fail before they can hang the test.
+    for tolerance in ["5%", "0.1%"] {
+      run = run_command("{plans} --liars 2 --seed 9 --tolerance {tolerance}")
+      (_, some(closing)) = run.stdout.cut_text("Final mixes") else panic("the run finishes")
+      for number in closing.split_in(ascii_set(" /")) { expect number.size < 100 }
+    }
+  })
+}
+
 test "a group that's too small is refused" with scenarios {
   with_tool(() => {
     expect run_command(four_plans) == refusal("allowing for 1 liar takes at least 5 nodes, not 4")
