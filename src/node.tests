@@ -1,3 +1,8 @@
+import big { Integer }
+import random
+import ./plain_geometry { Spot }
+import ./vector { Vector }
+
 fn first_of_five(rounds: Size) -> Node {
   Node(0, Group.of(5, 1) else panic("five nodes allow one liar"), rounds, Mix.of(1, 0, 0))
 }
@@ -8,6 +13,7 @@ fn opening(round: Size, mix: Mix) -> Message {
 
 // Gives the node all that it needs for a round, and returns the proposals that it makes.
 fn Node.play(edit self, round: Size, mixes: [Mix]) -> List<Message> {
+  heard = List.filled_by(5, author => author < mixes.size)
   var replies = List<Message>()
   for sender in 1..5 {
     for author, mix in mixes {
@@ -15,7 +21,7 @@ fn Node.play(edit self, round: Size, mixes: [Mix]) -> List<Message> {
       replies += @receive(sender, Message { round, statement })
     }
 
-    replies += @receive(sender, Message { round, statement: :report(List.filled(5, true)) })
+    replies += @receive(sender, Message { round, statement: :report(heard) })
   }
 
   replies.filter(reply => reply.statement is :relay(:propose, _))
@@ -51,4 +57,37 @@ test "a finished node still helps the others" {
 test "a round past the last is ignored" {
   var node = first_of_five(1)
   expect node.receive(0, opening(1, Mix.of(1, 1, 1))).is_empty()
+}
+
+// Returns a number of about 100 digits, in rough proportion to `size`.
+fn long_number(size: Int, edit rng: random.Rng) -> Integer {
+  var number = Integer.from_int(size * 100)
+  for _ in 0..11 {
+    number = number.mul_int(1_000_000_000).add_int(rng.below(1_000_000_000))
+  }
+
+  number
+}
+
+fn long_mix_near(spot: Spot, is_flat: Bool, edit rng: random.Rng) -> Mix {
+  (x, z) = (long_number(spot.x, edit rng), long_number(12 - spot.x - spot.y, edit rng))
+  Mix.of_ratio(Vector { x, y: if is_flat { x } else { long_number(spot.y, edit rng) }, z })
+}
+
+// If a node passed on the length of what it heard, the digits could compound from round to round.
+// It may have to on its first two moves, which can each take it off the point or the line that it
+// knows to be safe. In a flat run, all the mixes are in line.
+test "a node's mix stays short, however long the proposals are" (
+  rounds: [[Spot; 5]; 6],
+  is_flat: Bool,
+  seed: Int,
+) {
+  var rng = random.new(seed)
+  var node = Node(0, first_of_five(0).group, rounds.size, Mix.of(1, 1, 1))
+  for round, spots in rounds {
+    heard = spots[..rng.between(4, 5)]
+    _ = node.play(round, heard.map(spot => long_mix_near(spot, is_flat, edit rng)))
+    expect node.moves.size == round + 1
+    if round >= 2 { expect node.mix.parts.sum().decimal().size < 50 }
+  }
 }
