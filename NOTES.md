@@ -9,6 +9,10 @@
   points in a plane when messages can be late (Mendes and Herlihy, 2013).
 - **Where in the common area does a node move?** To a simple mix near its middle, by a rule that
   favors none of the three sources.
+- **Does a new mix have to be exactly inside the common area?** No: the spec says "toward", and
+  staying inside can double a fraction's digits in every round. A long mix is shortened, by at most a
+  billionth, within the polygon of its aim and the node's own past mixes. So it may miss the common
+  area, but never the honest polygon. The alternative is that some runs never finish.
 
 ## Rules that must always hold
 1. Every mix is three exact fractions, none negative, that add up to one.
@@ -20,17 +24,19 @@
 6. A liar can't get two honest nodes to accept different mixes from it in one round, or put words
    in an honest node's mouth. What one honest node accepts, they all do in the end.
 7. The same command prints the same run.
+8. The digits of a node's mix don't compound from round to round.
 
 ## Other rules that a user would notice
 - Shares that don't add up to exactly one are refused, never rescaled: write `1/3`, not `33%`.
 - Nodes are numbered from 1, in the order of their proposals.
 - The tolerance is above 0 and at most 1. The number of rounds follows from it alone, so all are run
   and printed even if the nodes agree sooner, and a tolerance of 1 takes none.
-- Only honest nodes' polygons and final mixes are printed. Those that heard the same proposals in a
-  round share a paragraph.
+- Only honest nodes' polygons and final mixes are printed. Those that heard the same proposals and
+  made the same move in a round share a paragraph.
 - A node rounds its new mix to whole percentages, or else to more places, if that keeps it in the
   common area and near the middle. Desalination takes what the rounding leaves. An area that's only a
-  segment or a point seldom allows rounding, so a final fraction can have hundreds of digits.
+  segment or a point seldom allows rounding, so a final fraction can have dozens of digits.
+- A node never shortens a mix that it has held before, so nodes that all agree stay where they are.
 - If a bug ever left the final mixes further apart than the tolerance, the command would print the
   rounds, and then stop with a panic in place of the final mixes.
 - A liar may sway where in the honest polygon the nodes end up, but never take them outside it.

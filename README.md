@@ -46,8 +46,10 @@ With one liar, 80 nodes take about 20 s.
    (src/exchange.stet).
 3. It intersects the polygons that are left by omitting each possible set of liars
    (src/safe_area.stet).
-4. It moves to a mix near the middle of that common area, which leaves the honest nodes at most 7/10
-   as far apart as they were (src/middle.stet).
+4. It aims for a mix near the middle of that common area, and those aims are at most 69/100 as far
+   apart as the honest nodes were (src/middle.stet).
+5. It moves there, unless the fractions have grown long. Then it moves to a shorter mix right beside
+   its aim, which is printed as `shortened` (src/shortening.stet).
 
 ## What's proved, and what's tested
 **Proved,** for groups of any size, on every network and seed, and for every run that returns:
@@ -62,7 +64,7 @@ With one liar, 80 nodes take about 20 s.
   an honest node they've accepted the mix that it really held.
 - In each round, any two honest nodes act on the same proposals from all but at most N of the nodes,
   and never on different mixes from one node.
-- A node's new mix is at least 3/10 of the way in from both ends of its common area, in each share.
+- A node aims at least 31/100 of the way in from both ends of its common area, in each share.
 - **If** any two honest nodes' common areas overlap in each round, then after r rounds their mixes
   differ by at most (7/10)^r in any share, and the final mixes are within the tolerance. That they
   overlap is only tested.
@@ -76,11 +78,15 @@ are handed over to be printed.
 **Checked on every run,** with a panic (exit code 101) if it fails:
 - The final mixes are within the tolerance. The check is proved to cover every pair of honest nodes
   and every share, and to come before the final mixes are printed.
+- Shortening changes no share by more than a billionth in round 1, and half as much in each round
+  after. The proof that the nodes converge allows for that.
 - A node has heard more than 3N proposals when it moves, and their common area isn't empty.
 - No mix is built from a negative part or from nothing, and reducing a fraction leaves no remainder.
 
 **Only tested:**
 - A run comes to an end, and none of those checks fails.
+- The fractions stay short. In runs from whole percentages, they reach about 20 digits, and one more
+  for every two rounds or so.
 - Two honest nodes' common areas overlap. That follows from Helly's theorem if the polygons and the
   common area are no smaller than they should be, so they're compared with a plain model on generated
   points.

@@ -11,6 +11,7 @@ import ./network { Packet }
 import ./node { Message }
 import ./ratio { Ratio }
 import ./safe_area { Proposal, breaking }
+import ./shortening { shortening_keeps_pace }
 import ./transcript { Roster }
 import ./vector { Limit }
 

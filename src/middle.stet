@@ -1,8 +1,9 @@
 // Where in its safe area a node moves, and how fast that brings the nodes together.
 //
-// A node's new mix is *central*: in each share, it's at least 3/10 of the way in from both ends of
-// the area's range. Two honest nodes' areas share a point and lie among the last round's honest
-// mixes, so each round leaves at most 7/10 of the spread.
+// A node aims for a mix that's *central*: in each share, it's at least 31/100 of the way in from
+// both ends of the area's range. Two honest nodes' areas share a point and lie among the last
+// round's honest mixes, so their aims leave at most 69/100 of the spread. The rounds are counted at
+// 7/10, which leaves room to shorten the mixes.
 part proofs/middle, proofs/shrinking
 
 import big { Integer }
@@ -12,12 +13,12 @@ import ./polygon { Polygon }
 import ./ratio { Ratio, chain, minus_keeps_order, times_keeps_order }
 import ./vector { Limit, Vector }
 
-const margin = Fraction.of(3, 10)
-const kept_each_round = Fraction.of(1, 1).sub(margin)
+const margin = Fraction.of(31, 100)
+const kept_each_round = Fraction.of(7, 10)
 
-// The share is at least 3/10 of the way in from both ends.
+// The share is at least 31/100 of the way in from both ends.
 spec fn is_well_inside(share: Ratio, low: Ratio, high: Ratio) -> Bool {
-  gap = high.minus(low).times(Ratio { above: 3, below: 10 })
+  gap = high.minus(low).times(Ratio { above: 31, below: 100 })
   gap.at_most(share.minus(low)) and gap.at_most(high.minus(share))
 }
 
@@ -30,11 +31,15 @@ spec fn are_extremes(low: Mix, high: Mix, corners: [Mix], source: Source) -> Boo
 
 pub spec fn is_central_among(mix: Mix, corners: [Mix], source: Source) -> Bool {
   any low in corners {
-    any high in corners {
-      are_extremes(low, high, corners, source)
-        and is_well_inside(mix.takes(source), low.takes(source), high.takes(source))
-    }
+    any high in corners { is_central_between(mix, low, high, corners, source) }
   }
+}
+
+spec fn is_central_between(mix: Mix, low: Mix, high: Mix, corners: [Mix], source: Source) -> Bool {
+  opaque
+
+  are_extremes(low, high, corners, source)
+    and is_well_inside(mix.takes(source), low.takes(source), high.takes(source))
 }
 
 // The area is within the polygon of the last round's honest mixes, and `mix` is central in it.
@@ -76,8 +81,7 @@ pub fn rounds_needed(tolerance: Fraction) -> Size {
   rounds
 }
 
-// Returns a central mix of the area, in few digits if it can. The exact middle can have many times
-// the digits of the last round's mixes, which would compound from round to round.
+// Returns a central mix of the area, in few digits if the area has room to round in.
 pub fn simple_middle(area: Polygon) -> Mix {
   claim every limit: Limit {
     if all_meet(area.corners, limit) { result.meets(limit) }
@@ -88,7 +92,7 @@ pub fn simple_middle(area: Polygon) -> Mix {
   middle = exact_middle(area.corners)
   var steps = Integer.from_int(100)
   while steps.compare(middle.parts.sum()) < 0 {
-    if rounded(middle, steps) is some(mix) and area.contains(mix) and is_central(mix, area) {
+    if middle.rounded(steps) is some(mix) and area.contains(mix) and is_central(mix, area) {
       return mix
     }
 
@@ -96,13 +100,6 @@ pub fn simple_middle(area: Polygon) -> Mix {
   }
 
   middle
-}
-
-fn rounded(mix: Mix, steps: Integer) -> Mix? {
-  x = mix.share(:reservoirs).in_steps(steps)
-  y = mix.share(:groundwater).in_steps(steps)
-  z = steps.sub(x).sub(y)
-  if z.sign() < 0 { none } else { Mix.of_ratio(Vector { x, y, z }) }
 }
 
 fn is_central(mix: Mix, area: Polygon) -> Bool {
@@ -182,7 +179,7 @@ fn exact_middle(corners: [Mix]) -> Mix {
 }
 
 // Puts the mixes over a common denominator.
-fn with_equal_sums(mixes: [Mix]) -> List<Vector> {
+pub fn with_equal_sums(mixes: [Mix]) -> List<Vector> {
   claim result.size == mixes.size
   claim every point in result { point.total() == result[0].total() }
   claim every at, mix in mixes { mix.has_ratio(result[at]) }

@@ -2,6 +2,7 @@ import random
 import ./mix { spread }
 import ./plain_geometry { Spot, mixes_at }
 import ./safe_area { Proposal, safe_area }
+import ./shortening { shortened }
 
 expect rounds_needed(Fraction.of(1, 1)) == 0
 expect rounds_needed(Fraction.of(49, 100)) == 2
@@ -40,7 +41,8 @@ fn random_mix(edit rng: random.Rng) -> Mix {
 test "each round shrinks the spread, and the digits don't run away" {
   var rng = random.new(each(0..6))
   var honest = List.filled_by(7, _ => random_mix(edit rng))
-  for _ in 0..13 {
+  var held: List<List<Mix>> = honest.map(mix => [mix])
+  for round in 0..13 {
     mixes = honest + [random_mix(edit rng), random_mix(edit rng)]
     proposals = List.filled_by(9, author => Proposal { author, mix: mixes[author] })
     next = List.filled_by(7, missed => {
@@ -50,8 +52,8 @@ test "each round shrinks the spread, and the digits don't run away" {
     expect not spread(next).exceeds(spread(honest).mul(Fraction.of(7, 10)))
     expect next.all(mix => Polygon.around(honest).contains(mix))
 
-    // An area that's only a segment can't be rounded in, and a few in a row reach 1,100 bits.
-    expect next.all(mix => mix.parts.sum().magnitude.bit_length() < 2000)
-    honest = next
+    honest = List.filled_by(7, at => shortened(next[at], held[at], round))
+    for at, mix in honest { held[at].push(mix) }
+    expect honest.all(mix => mix.parts.sum().magnitude.bit_length() < 200)
   }
 }

@@ -68,6 +68,17 @@ pub fn Mix.of(reservoirs: Size, groundwater: Size, desalination: Size) -> Mix {
   Mix.of_ratio(Vector.of(reservoirs, groundwater, desalination))
 }
 
+// Gives desalination the steps that are left. Returns none if any share would be negative.
+pub fn Mix.on_grid(reservoirs: Integer, groundwater: Integer, steps: Integer) -> Mix? {
+  desalination = steps.sub(reservoirs).sub(groundwater)
+  if reservoirs.sign() < 0 or groundwater.sign() < 0 or desalination.sign() < 0 { return none }
+  Mix.of_ratio(Vector { x: reservoirs, y: groundwater, z: desalination })
+}
+
+pub fn Mix.rounded(self, steps: Integer) -> Mix? {
+  Mix.on_grid(@share(:reservoirs).in_steps(steps), @share(:groundwater).in_steps(steps), steps)
+}
+
 // Reads three shares, as in 1/2,0.3,20%. It never rescales them, since a total that isn't one is
 // more likely a typing mistake than a plan.
 pub fn Mix.parse(text: Str) -> Mix {
@@ -206,6 +217,19 @@ pub fn spread(mixes: [Mix]) -> Fraction {
   widest
 }
 
+pub fn agree_within(mixes: [Mix], gap: Fraction) -> Bool {
+  claim every source: Source {
+    if result { are_close(mixes, source, gap.value()) }
+  }
+
+  widest = spread(mixes)
+  prove every source: Source {
+    if widest.value().at_most(gap.value()) { are_close(mixes, source, gap.value()) }
+  }
+
+  not widest.exceeds(gap)
+}
+
 fn width_of(mixes: [Mix], source: Source) -> Fraction {
   claim are_close(mixes, source, result.value())
 
@@ -223,6 +247,6 @@ fn width_of(mixes: [Mix], source: Source) -> Fraction {
   width
 }
 
-proof fn stay_close(mixes: [Mix], source: Source, gap: Ratio, wider: Ratio) {
+pub proof fn stay_close(mixes: [Mix], source: Source, gap: Ratio, wider: Ratio) {
   claim if are_close(mixes, source, gap) and gap.at_most(wider) { are_close(mixes, source, wider) }
 }

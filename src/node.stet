@@ -8,18 +8,20 @@ import ./mix { Mix, Source, all_meet }
 import ./pact { Pact }
 import ./polygon { Polygon }
 import ./safe_area { Proposal, breaking, safe_area }
+import ./shortening { is_within_leeway, shortened }
 import ./vector { Limit }
 
 // Rounds count from 0.
 pub data Message { round: Size, statement: Statement }
 
-// What a node saw in one round, and where it moved.
-pub data Move { view: List<Proposal>, area: Polygon, mix: Mix }
+// What a node saw in one round, and where it moved. That's the middle unless it had to be
+// shortened.
+pub data Move { view: List<Proposal>, area: Polygon, middle: Mix, mix: Mix }
 
 pub spec fn Move.follows_rules(self, group: Group) -> Bool {
   (every limit: Limit {
     if breaking(@view, limit) <= group.liars { all_meet(@area.corners, limit) }
-  }) and every source: Source { is_central_among(@mix, @area.corners, source) }
+  }) and every source: Source { is_central_among(@middle, @area.corners, source) }
 }
 
 pub type Node {
@@ -28,7 +30,7 @@ pub type Node {
   // One for every round. A node helps with the rounds that it has finished or not yet reached too,
   // since slower or faster nodes may need its votes.
   pub readonly exchanges: List<Exchange>,
-  pub readonly start: ProofOnly<Mix>,
+  pub readonly start: Mix,
   pub readonly mix: Mix,
   pub readonly moves: List<Move> = [],
 }
@@ -37,6 +39,7 @@ pub type Node {
   claim @mix == if @moves.size == 0 { @start } else { @moves[@moves.size - 1].mix }
   claim every round, move in @moves { @exchanges[round].supports(move.view) }
   claim every move in @moves { move.follows_rules(@group) }
+  claim every round, move in @moves { is_within_leeway(move.mix, move.middle, round) }
 
 // The mix that it takes into that round, if it has got so far.
 pub spec fn Node.mix_after(self, rounds: Int) -> Mix? {
@@ -111,9 +114,9 @@ pub spec fn Node.has_heard(
     })
 }
 
-// Its mix meets the limit, and so did its mix after each round.
+// Its mix meets the limit, and so did its mix at the start and after each round.
 pub spec fn Node.has_met(self, limit: Limit) -> Bool {
-  @mix.meets(limit) and every move in @moves { move.mix.meets(limit) }
+  @start.meets(limit) and @mix.meets(limit) and every move in @moves { move.mix.meets(limit) }
 }
 
 pub spec fn Node.keeps(self, pact: Pact) -> Bool {
@@ -132,7 +135,7 @@ pub fn Node.new(id: NodeId, group: Group, rounds: Size, mix: Mix) -> Node {
     if mix.meets(pact.limit) { result.keeps(pact) }
   }
 
-  Node { id, group, exchanges: List.filled(rounds, Exchange(group)), start: proof_only(mix), mix }
+  Node { id, group, exchanges: List.filled(rounds, Exchange(group)), start: mix, mix }
 }
 
 pub fn Node.is_finished(self) -> Bool { @moves.size == @exchanges.size }
@@ -200,6 +203,7 @@ fn Node.move(edit self, view: [Proposal]) {
   }
 
   area = safe_area(view, @group.liars)
-  @mix = simple_middle(area)
-  @moves.push(Move { view: copy view, area, mix: @mix })
+  middle = simple_middle(area)
+  @mix = shortened(middle, @moves.map(move => move.mix) + [@start], @moves.size)
+  @moves.push(Move { view: copy view, area, middle, mix: @mix })
 }

@@ -29,7 +29,7 @@ pub fn opening(council: Council, rounds: Size, tolerance: Fraction, notation: No
   lines.join("\n")
 }
 
-// Nodes that heard the same proposals draw the same polygons, so they share a paragraph.
+// Nodes that heard the same proposals and made the same move share a paragraph.
 pub fn polygons(council: Council, outcome: Outcome, round: Size, notation: Notation) -> Text {
   var movers = Map<Move, List<NodeId>>()
   for id in council.honest_ids() {
@@ -61,7 +61,8 @@ fn move_rows(move: Move, liars: Size, notation: Notation) -> List<Text> {
   }
 
   rows.push(row("common area", notation.polygon(move.area)))
-  rows.push(row("new mix", notation.mix(move.mix)))
+  note = if move.mix == move.middle { "" } else { "  shortened" }
+  rows.push(row("new mix", "{notation.mix(move.mix)}{note}"))
   rows
 }
 

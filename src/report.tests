@@ -1,6 +1,6 @@
 // Returns the labels and the polygons of the rows that omit someone. Only the view matters to them.
 fn without_rows(view: [Proposal], liars: Size) -> List<Text> {
-  move = Move { view: copy view, area: polygon_of(view), mix: view[0].mix }
+  move = Move { view: copy view, area: polygon_of(view), middle: view[0].mix, mix: view[0].mix }
   move_rows(move, liars, :fractions).filter(line => line.contains("without"))
 }
 

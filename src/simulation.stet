@@ -10,7 +10,7 @@ import ./fraction { Fraction }
 import ./group { Group, NodeId }
 import ./liar { Lie }
 import ./middle { spread_after }
-import ./mix { Mix, Source, are_close, spread }
+import ./mix { Mix, Source, agree_within }
 import ./network { Delays, Network, Packet }
 import ./node { Message, Node, all_keep }
 import ./pact { Pact }
@@ -193,13 +193,7 @@ pub spec fn Council.ends_within(self, outcome: Outcome, gap: Ratio) -> Bool {
 pub fn Council.has_agreed(self, outcome: Outcome, tolerance: Fraction) -> Bool {
   claim if result { @ends_within(outcome, tolerance.value()) }
 
-  mixes = @honest_ids().map(id => outcome.nodes[id].mix)
-  widest = spread(mixes)
-  prove every source: Source {
-    if widest.value().at_most(tolerance.value()) { are_close(mixes, source, tolerance.value()) }
-  }
-
-  not widest.exceeds(tolerance)
+  agree_within(@honest_ids().map(id => outcome.nodes[id].mix), tolerance)
 }
 
 fn Council.send_to_all(

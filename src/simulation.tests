@@ -39,9 +39,14 @@ fn checked_run(council: Council, tolerance: Fraction, delays: Delays, seed: Int)
       }
     }
 
-    next = moves.map(move => move.mix)
-    expect not spread(next).exceeds(spread(mixes).mul(Fraction.of(7, 10)))
-    mixes = next
+    middles = moves.map(move => move.middle)
+    expect not spread(middles).exceeds(spread(mixes).mul(Fraction.of(69, 100)))
+    for move in moves {
+      expect not spread([move.mix, move.middle])
+        .exceeds(Fraction.of(1, 1_000_000_000 << min(round, 30)))
+    }
+
+    mixes = moves.map(move => move.mix)
   }
 
   expect mixes == ids.map(id => nodes[id].mix)

@@ -75,7 +75,7 @@ def spread(mixes):
     return max(max(shares) - min(shares) for shares in zip(*mixes))
 
 
-def check_paragraph(text, liars, proposed):
+def check_paragraph(text, liars, proposed, histories, leeway):
     """Returns the new mix. Notes what the liars proposed, so that the next paragraph has to agree."""
     view = {node: mix for nodes, [mix] in rows("from", text) for node in nodes}
     for node, mix in view.items():
@@ -93,17 +93,27 @@ def check_paragraph(text, liars, proposed):
     assert rows("common area", text) == [((), area)], text
 
     [(_, [mix])] = rows("new mix", text)
-    assert intersect([mix], area) == [mix], text
+    if "shortened" in text:
+        for at, share in enumerate(mix):
+            area = clip(area, lambda point: leeway + (point[at] - share))
+            area = clip(area, lambda point: leeway - (point[at] - share))
+        assert area, text
+        for held in histories:
+            assert intersect([mix], hull(held + area)) == [mix], text
+    else:
+        assert intersect([mix], area) == [mix], text
     return mix
 
 
-def check(size, lies, network, whole):
+def check(size, lies, network, whole, round_count=2):
+    """Returns what the program printed."""
+    tolerance = Fraction(7, 10) ** round_count
     rng = random.Random(size)
     cuts = [sorted(rng.randint(0, whole) for _ in range(2)) for _ in range(size)]
     plans = [tuple(Fraction(part, whole) for part in (a, b - a, whole - b)) for a, b in cuts]
     prefixes = [f"{lie}:" for lie in lies] + [""] * (size - len(lies))
     rng.shuffle(prefixes)
-    command = [os.environ["PROGRAM"], "--exact", "--tolerance", "1/2", "--network", network]
+    command = [os.environ["PROGRAM"], "--exact", "--tolerance", str(tolerance), "--network", network]
     command += ["--liars", str(len(lies))]
     command += [prefix + ",".join(map(str, plan)) for prefix, plan in zip(prefixes, plans)]
     printed = subprocess.check_output(command, text=True)
@@ -113,20 +123,27 @@ def check(size, lies, network, whole):
     mixes = {at + 1: plan for at, plan in enumerate(plans) if not prefixes[at]}
     assert rows("node", opening) == [((at + 1,), [plan]) for at, plan in enumerate(plans)]
     assert rows("honest polygon", opening) == [((), hull(mixes.values()))]
-    assert len(rounds) == 2
+    assert len(rounds) == round_count
 
-    for text in rounds:
+    held = {node: [mix] for node, mix in mixes.items()}
+    for at, text in enumerate(rounds):
+        leeway = Fraction(1, 10**9 * 2**at)
         proposed, moved = dict(mixes), []
         for paragraph in text.split("  As ")[1:]:
-            mix = check_paragraph(paragraph, len(lies), proposed)
-            moved += [(node, mix) for node in read_nodes(paragraph.splitlines()[0])]
+            nodes = read_nodes(paragraph.splitlines()[0])
+            histories = [held[node] for node in nodes]
+            mix = check_paragraph(paragraph, len(lies), proposed, histories, leeway)
+            moved += [(node, mix) for node in nodes]
         assert sorted(node for node, _ in moved) == sorted(mixes), text
         mixes = dict(moved)
+        for node, mix in moved:
+            held[node].append(mix)
         assert text.endswith(f"now differ by {spread(mixes.values())}"), text
 
     finals = re.findall(r"node (\d+) .* = (.*)", closing)
     assert [(int(node), *read_mixes(mix)) for node, mix in finals] == sorted(mixes.items())
     assert re.search(r"differ by .* = (.*)", closing)[1] == str(spread(mixes.values()))
+    return printed
 
 
 # Quarters often coincide or fall in line, and hundredths seldom do.
@@ -136,3 +153,5 @@ for network, whole in itertools.product(["steady", "jittery", "hostile"], [4, 10
     check(9, ["stubborn", "forger"], network, whole)
     check(11, ["two-faced", "silent"], network, whole)
 check(13, ["stubborn", "forger", "two-faced"], "hostile", 100)
+check(9, ["stubborn", "stubborn"], "hostile", 10**12, round_count=6)
+assert "shortened" in check(5, ["stubborn"], "hostile", 10**30, round_count=6)

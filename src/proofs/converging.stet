@@ -56,10 +56,11 @@ proof fn pair_converges(roster: Roster, round: Size, one: Int, other: Int, sourc
     source,
     spread_after(round),
     move.area.corners,
-    move.mix,
+    move.middle,
     other_move.area.corners,
-    other_move.mix,
+    other_move.middle,
   )
+  shortening_keeps_pace(round, source, move.middle, move.mix, other_move.middle, other_move.mix)
 }
 
 spec fn honest_mixes(roster: Roster, rounds: Int) -> [Mix] {
@@ -85,7 +86,7 @@ proof fn moves_fairly(roster: Roster, round: Size, id: Int) {
     round < roster.nodes[id].moves.size
 
   spec move = roster.nodes[id].moves[round]
-  claim is_fair_move(honest_mixes(roster, round), move.area.corners, move.mix)
+  claim is_fair_move(honest_mixes(roster, round), move.area.corners, move.middle)
 
   last = honest_mixes(roster, round)
   prove every proposal in move.view {

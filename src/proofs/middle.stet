@@ -64,7 +64,7 @@ proof fn stays_well_inside(share: Ratio, low: Ratio, high: Ratio, a: Ratio, b: R
   claim is_well_inside(a, b, c)
 
   // Swaps each number for its equal, first in the margin and then in the room on each side.
-  part = Ratio { above: 3, below: 10 }
+  part = Ratio { above: 31, below: 100 }
   minus_keeps_order(c, b, high, low)
   times_keeps_order(c.minus(b), high.minus(low), part)
   (gap, other_gap) = (high.minus(low).times(part), c.minus(b).times(part))
@@ -106,6 +106,7 @@ proof fn central_in_range(
     }
 
     prove are_extremes(least, most, corners, source)
+    prove is_central_between(mix, least, most, corners, source)
   }
 }
 
@@ -189,10 +190,10 @@ proof fn leaves_margin(
     room.equals(exact_room),
     gap.equals(width.times(margin.value()))
   claim if gap.at_most(room) {
-    exact_width.times(Ratio { above: 3, below: 10 }).at_most(exact_room)
+    exact_width.times(Ratio { above: 31, below: 100 }).at_most(exact_room)
   }
 
-  part = Ratio { above: 3, below: 10 }
+  part = Ratio { above: 31, below: 100 }
   chain(exact_width.times(part), width.times(margin.value()), gap)
 }
 

@@ -1,7 +1,7 @@
-// Why each round leaves at most 7/10 of the spread.
+// Why the mixes that the nodes aim for leave at most 69/100 of the spread.
 part of middle
 
-// Two nodes that move fairly, in areas that overlap, end at most 7/10 as far apart as the last
+// Two nodes that move fairly, in areas that overlap, end at most 69/100 as far apart as the last
 // round's honest mixes were.
 pub proof fn round_shrinks_gap(
   last: [Mix],
@@ -16,12 +16,20 @@ pub proof fn round_shrinks_gap(
   require is_fair_move(last, area, mix), is_fair_move(last, other_area, other)
   claim mix.takes(source)
     .minus(other.takes(source))
-    .at_most(gap.times(Ratio { above: 7, below: 10 }))
+    .at_most(gap.times(Ratio { above: 69, below: 100 }))
 
   prove is_central_among(mix, area, source) and is_central_among(other, other_area, source)
 
   if extremes(mix, area, source) is some((low, high))
       and extremes(other, other_area, source) is some((other_low, other_high)) {
+    prove are_extremes(low, high, area, source) by {
+      unfold is_central_between(mix, low, high, area, source)
+    }
+
+    prove are_extremes(other_low, other_high, other_area, source) by {
+      unfold is_central_between(other, other_low, other_high, other_area, source)
+    }
+
     prove low.takes(source).at_most(other_high.takes(source)) by {
       if area.first_where(a => any b in other_area { a.takes(source).at_most(b.takes(source)) })
             is some(a)
@@ -49,20 +57,14 @@ spec fn extremes(mix: Mix, corners: [Mix], source: Source) -> (Mix, Mix)? {
     result is some((low, high))
       and corners.has(low)
       and corners.has(high)
-      and are_extremes(low, high, corners, source)
-      and is_well_inside(mix.takes(source), low.takes(source), high.takes(source))
+      and is_central_between(mix, low, high, corners, source)
   }
 
   low = try corners.first_where(least => any most in corners {
-    are_extremes(least, most, corners, source)
-      and is_well_inside(mix.takes(source), least.takes(source), most.takes(source))
+    is_central_between(mix, least, most, corners, source)
   })
 
-  high = try corners.first_where(most => {
-    are_extremes(low, most, corners, source)
-      and is_well_inside(mix.takes(source), low.takes(source), most.takes(source))
-  })
-
+  high = try corners.first_where(most => is_central_between(mix, low, most, corners, source))
   (low, high)
 }
 
@@ -124,25 +126,25 @@ proof fn ranges_pull_together(
 ) {
   require is_well_inside(share, low, high), is_well_inside(other, other_low, other_high)
   require low.at_most(other_high), high.minus(other_low).at_most(gap)
-  claim share.minus(other).at_most(gap.times(Ratio { above: 7, below: 10 }))
+  claim share.minus(other).at_most(gap.times(Ratio { above: 69, below: 100 }))
 
-  // Each share is held 3/10 of the way toward the overlap, where those 3/10 cancel out.
+  // Each share is held 31/100 of the way toward the overlap, where those 31/100 cancel out.
   (most, least) = (blend(high, low), blend(other_low, other_high))
   prove share.at_most(most) by { between_blends(share, low, high) }
   prove least.at_most(other) by { between_blends(other, other_low, other_high) }
   minus_keeps_order(share, other, most, least)
   blends_differ(high, low, other_low, other_high)
-  part = Ratio { above: 7, below: 10 }
+  part = Ratio { above: 69, below: 100 }
   times_keeps_order(high.minus(other_low), gap, part)
   chain(share.minus(other), most.minus(least), high.minus(other_low).times(part))
   chain(share.minus(other), high.minus(other_low).times(part), gap.times(part))
 }
 
-// 7/10 of `near` and 3/10 of `far`.
+// 69/100 of `near` and 31/100 of `far`.
 spec fn blend(near: Ratio, far: Ratio) -> Ratio {
   Ratio {
-    above: 7 * near.above * far.below + 3 * far.above * near.below,
-    below: 10 * near.below * far.below,
+    above: 69 * near.above * far.below + 31 * far.above * near.below,
+    below: 100 * near.below * far.below,
   }
 }
 
@@ -151,7 +153,7 @@ proof fn between_blends(share: Ratio, low: Ratio, high: Ratio) {
   claim blend(low, high).at_most(share) and share.at_most(blend(high, low))
 
   (most, least) = (blend(high, low), blend(low, high))
-  gap = high.minus(low).times(Ratio { above: 3, below: 10 })
+  gap = high.minus(low).times(Ratio { above: 31, below: 100 })
   (over, under) = (high.minus(share), share.minus(low))
   prove over.above * gap.below - gap.above * over.below
     == high.below * (most.above * share.below - share.above * most.below)
@@ -163,7 +165,7 @@ proof fn blends_differ(a: Ratio, small: Ratio, b: Ratio, large: Ratio) {
   require small.at_most(large)
   claim blend(a, small)
     .minus(blend(b, large))
-    .at_most(a.minus(b).times(Ratio { above: 7, below: 10 }))
+    .at_most(a.minus(b).times(Ratio { above: 69, below: 100 }))
 }
 
 proof fn one_more_round(rounds: Int, last: Ratio, next: Ratio) {
