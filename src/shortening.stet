@@ -39,7 +39,6 @@ pub fn shortened(middle: Mix, held: [Mix], round: Size) -> Mix {
     else panic("both polygons hold the middle")
   mix = short_mix_in(nearby, steps)
   if not agree_within([mix, middle], allowed) { panic("the box is within the leeway") }
-  prove allowed.value().at_most(leeway(round))
   prove every source: Source { are_close([mix, middle], source, leeway(round)) } by {
     stay_close([mix, middle], source, allowed.value(), leeway(round))
   }

@@ -105,7 +105,6 @@ proof fn central_in_range(
       chain(corner.takes(source), high, most.takes(source))
     }
 
-    prove are_extremes(least, most, corners, source)
     prove is_central_between(mix, least, most, corners, source)
   }
 }

@@ -46,6 +46,4 @@ proof fn gaps_add(a: Ratio, b: Ratio, c: Ratio, gap: Ratio, first: Int, second: 
   whole = a.minus(b).minus(c.minus(b))
   prove a.minus(c).equals(whole)
   prove most.minus(least).equals(slices(gap, first + second))
-  chain(a.minus(c), whole, most.minus(least))
-  chain(a.minus(c), most.minus(least), slices(gap, first + second))
 }

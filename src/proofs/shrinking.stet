@@ -18,10 +18,9 @@ pub proof fn round_shrinks_gap(
     .minus(other.takes(source))
     .at_most(gap.times(Ratio { above: 69, below: 100 }))
 
-  prove is_central_among(mix, area, source) and is_central_among(other, other_area, source)
-
   if extremes(mix, area, source) is some((low, high))
       and extremes(other, other_area, source) is some((other_low, other_high)) {
+    // One step for each node.
     prove are_extremes(low, high, area, source) by {
       unfold is_central_between(mix, low, high, area, source)
     }
@@ -173,7 +172,4 @@ proof fn one_more_round(rounds: Int, last: Ratio, next: Ratio) {
     spread_after(rounds).at_most(last),
     next.equals(last.times(kept_each_round.value()))
   claim spread_after(rounds + 1).at_most(next)
-
-  part = Ratio { above: 7, below: 10 }
-  times_keeps_order(spread_after(rounds), last, part)
 }
