@@ -97,6 +97,33 @@ test "a hostile network keeps the nodes apart for a while" {
   }
 }
 
+// The rules hold whatever the liars and the network do, so no proof would notice if they did
+// nothing.
+test "each kind of liar acts its part in a run" {
+  // What node 1 hears from the liar in each round. A two-faced one splits the echoes in the first.
+  wish = Mix.of(0, 0, 1)
+  cases: List<(Lie, List<Mix?>)> = [
+    (:silent, [none, none, none]),
+    (:stubborn, [wish, wish, wish]),
+    (:two_faced, [none, wish, wish]),
+  ]
+
+  for (lie, heard) in cases {
+    moves = Council(four_plans() + [liar(lie)], 1).run(3, :steady, 1).nodes[0].moves
+    expect moves.map(move => move.view.first_where(proposal => proposal.author == 4)?.mix) == heard
+  }
+
+  // Five honest nodes send 300 messages a round, and a forger adds its own.
+  expect Council(four_plans() + [liar(:forger)], 1).run(3, :steady, 1).messages > 900
+}
+
+test "each kind of network delays a run in its own way" {
+  council = Council(four_plans() + [liar(:stubborn)], 1)
+  expect council.run(1, :steady, 1).elapsed_ms == 40
+  expect 1000 < council.run(1, :hostile, 1).elapsed_ms < 1050
+  expect council.run(1, :jittery, 1).elapsed_ms > 1050
+}
+
 test "nodes that already agree can't be moved" (lie: Lie, delays: Delays, seed: Int) {
   agreed = List.filled(4, Mix.of(1, 2, 4))
   council = Council(honest(agreed) + [liar(lie)], 1)
