@@ -135,6 +135,11 @@ def check(size, lies, network, whole, round_count=2):
             mix = check_paragraph(paragraph, len(lies), proposed, histories, leeway)
             moved += [(node, mix) for node in nodes]
         assert sorted(node for node, _ in moved) == sorted(mixes), text
+
+        # The proof that the nodes converge takes this for granted.
+        for (_, one), (_, other) in itertools.combinations(rows("common area", text), 2):
+            assert intersect(one, other), text
+
         mixes = dict(moved)
         for node, mix in moved:
             held[node].append(mix)
