@@ -36,8 +36,9 @@ all five proposals, and draw these polygons, each given by its corners:
 | `--seed N` | 1 | Decides the delays and the forgeries. |
 | `--exact` | | Prints the polygons in fractions. The final mixes always have them. |
 
-A refused command exits with 2. There's a polygon for every set of possible liars, so the work grows
-steeply: 13 nodes with 3 liars take under a second, 17 with 4 about 4 s, and 21 with 5 about 50 s.
+A refused command exits with 2, one that can't write its output with 101, and one whose pipe was
+closed with 141. There's a polygon for every set of possible liars, so the work grows steeply:
+13 nodes with 3 liars take under a second, 17 with 4 about 4 s, and 21 with 5 about 50 s.
 With one liar, 80 nodes take about 20 s.
 
 ## What a node does in each round
@@ -86,11 +87,13 @@ are handed over to be printed.
 **Only tested:**
 - A run comes to an end, and none of those checks fails.
 - The fractions stay short. In runs from whole percentages, they reach about 20 digits, and one more
-  for every two rounds or so.
+  for every two rounds or so. Long proposals can give longer ones, since a node that has only held
+  one mix has no room to shorten the next.
 - Two honest nodes' common areas overlap. That follows from Helly's theorem if the polygons and the
   common area are no smaller than they should be, so they're compared with a plain model on generated
   points.
 - The command line is read correctly, and the text shows what the nodes did. test/polygons.py works
   out every polygon in some runs with up to three liars, by its own geometry.
+- Each kind of liar and of network does what it's said to.
 - The same command prints the same run. The compiler also keeps the clock, files and unseeded random
   numbers out of a run.
