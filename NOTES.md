@@ -1,21 +1,7 @@
 # Notes
 
 ## Open questions about the spec
-- **Who supplies the proposals, and who lies?** The command line does: one proposal for each node,
-  with a word in front of a liar's. The stated number of liars defaults to the spec's one.
-- **How close is "converged"?** With a liar and no bound on delays, no deterministic rules can
-  promise exact agreement. So the user gives a tolerance, 1% by default, which applies to each share.
-- **How small is "too small"?** Fewer than 4f + 1 nodes for f liars. That's the known bound for
-  points in a plane when messages can be late (Mendes and Herlihy, 2013).
-- **Where in the common area does a node move?** To a simple mix near its middle. The exact middle
-  favors none of the three sources, but rounding treats desalination differently, as below.
-- **Does a new mix have to be exactly inside the common area?** No: the spec says "toward", and
-  staying inside can double a fraction's digits in every round. A long mix is shortened, by at most a
-  billionth, within the polygon of its aim and the node's own past mixes. So it may miss the common
-  area, but never the honest polygon. The alternative is that some runs never finish.
-- **Should a very large group be refused?** The spec sets no limit, so none is. But each liar makes a
-  run about twelve times as long, and a large group prints nothing until it has been simulated. The
-  alternative is to refuse more than some number of polygons or messages.
+None. The owner has settled the six earlier ones, which are the last section here.
 
 ## Rules that must always hold
 1. Every mix is three exact fractions, none negative, that add up to one.
@@ -28,12 +14,18 @@
    in an honest node's mouth. What one honest node accepts, they all do in the end.
 7. The same command prints the same run.
 8. The digits of a node's mix don't compound from round to round.
+9. Every honest node arrives at the very same plan, from what it has accepted and never from who is
+   marked as a liar.
+10. The plan is a mix within the polygon of the honest starting proposals, whatever the liars send.
+11. Every printed blend gives exactly the plan, and whoever lied, at least one of them uses honest
+    proposals alone.
 
 ## Other rules that a user would notice
 - Shares that don't add up to exactly one are refused, never rescaled: write `1/3`, not `33%`.
 - Nodes are numbered from 1, in the order of their proposals.
 - The tolerance is above 0 and at most 1. The number of rounds follows from it alone, so all are run
-  and printed even if the nodes agree sooner, and a tolerance of 1 takes none.
+  even if the nodes agree sooner, and a tolerance of 1 takes none. All are printed, or with `--plan`
+  none.
 - Only honest nodes' polygons and final mixes are printed. Those that heard the same proposals and
   made the same move in a round share a paragraph.
 - A node rounds its new mix to whole percentages, or else to more places, if that keeps it in the
@@ -44,3 +36,33 @@
 - If a bug ever left the final mixes further apart than the tolerance, the command would print the
   rounds, and then stop with a panic in place of the final mixes.
 - A liar may sway where in the honest polygon the nodes end up, but never take them outside it.
+- `--plan` is refused unless its step equals 1/K for a whole K from 1 to 10,000, and with a tolerance
+  that takes no rounds. The step is printed in lowest terms, so the coarsest is `1`.
+- A node's record of a round has every proposal that it accepted, even after moving on. A node that's
+  missing from round 1's is a known liar, and the doubt is `--liars` less the number missing.
+- The backed area is what's common to the polygons of round 1's record, omitting in turn each set of
+  as many nodes as the doubt. Its edge counts.
+- The plan's aim is each source's median share in the last round's record, or midway between the
+  middle two. That record has the mixes that went into the round, and not the final ones. A known
+  liar's counts too, if it was accepted. The aim needn't add up to one.
+- The plan is the mix of the backed area, in whole steps, whose largest gap from the aim is least.
+  Ties go to less desalination, then less groundwater. If the area has no mix in steps, the plan is
+  chosen among its corners in the same way, and marked `not in steps`.
+- A blend has one to three of round 1's proposals, with weights above zero. Blends are ordered by
+  fewest nodes, then by node numbers. For each omitted set, the first that uses none of it is taken,
+  and those are printed once each, in that order. A blend of one node reads `1 of node 3`.
+
+## Settled by the owner
+- The command line gives one proposal for each node, with a word in front of a liar's. The stated
+  number of liars defaults to the spec's one.
+- "Converged" means within a tolerance in each share, 1% by default. With a liar and no bound on
+  delays, no deterministic rules can promise that the rounds end in exact agreement.
+- "Too small" means fewer than 4f + 1 nodes for f liars. That's the known bound for points in a plane
+  when messages can be late (Mendes and Herlihy, 2013).
+- A node moves to a simple mix near the middle of its common area. The exact middle favors none of
+  the three sources, but rounding treats desalination differently, as above.
+- A long mix is shortened, by at most a billionth, within the polygon of its aim and the node's own
+  past mixes. So it may miss the common area, but never the honest polygon. Staying inside the area
+  can double a fraction's digits in every round.
+- No group is refused for being large, though each liar makes a run about twelve times as long, and a
+  large group prints no round until it has been simulated.
