@@ -51,6 +51,13 @@ fn parse_digits(text: Str) -> Integer? {
   (try big.Nat.parse_decimal(text, max_digits: text.size)).to_integer()
 }
 
+pub fn Fraction.add(self, other: Fraction) -> Fraction {
+  Fraction(
+    @numerator.mul(other.denominator).add(other.numerator.mul(@denominator)),
+    @denominator.mul(other.denominator),
+  )
+}
+
 pub fn Fraction.sub(self, other: Fraction) -> Fraction {
   claim result.value().equals(@value().minus(other.value()))
 

@@ -83,16 +83,20 @@ pub fn Mix.rounded(self, steps: Integer) -> Mix? {
 // more likely a typing mistake than a plan.
 pub fn Mix.parse(text: Str) -> Mix {
   [first, second, third] = text.split(',').list() else fail MixError.not_three_shares
-  (a, b, c) = (parse_share(first), parse_share(second), parse_share(third))
+  (parts, whole) = over_one_denominator(parse_share(first), parse_share(second), parse_share(third))
+  if parts.sum() != whole { fail MixError.wrong_total(Fraction(parts.sum(), whole)) }
+  Mix.of_ratio(parts)
+}
+
+// Returns the three numerators, and their denominator.
+pub fn over_one_denominator(a: Fraction, b: Fraction, c: Fraction) -> (Vector, Integer) {
   parts = Vector {
     x: a.numerator.mul(b.denominator).mul(c.denominator),
     y: b.numerator.mul(a.denominator).mul(c.denominator),
     z: c.numerator.mul(a.denominator).mul(b.denominator),
   }
 
-  whole = a.denominator.mul(b.denominator).mul(c.denominator)
-  if parts.sum() != whole { fail MixError.wrong_total(Fraction(parts.sum(), whole)) }
-  Mix.of_ratio(parts)
+  (parts, a.denominator.mul(b.denominator).mul(c.denominator))
 }
 
 fn parse_share(text: Str) -> Fraction { Fraction.parse(text.trim()) else fail MixError.not_a_share }

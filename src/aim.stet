@@ -1,0 +1,62 @@
+// What a plan tries to be near: the median share of each source. The medians needn't add up to one,
+// so an aim isn't a mix.
+import big { Integer }
+import ./fraction { Fraction }
+import ./mix { Mix, Source, over_one_denominator }
+import ./vector { Vector }
+
+// Each share is its part over `whole`, so that gaps can be compared without reducing a fraction.
+pub type Aim { parts: Vector, whole: Integer }
+
+pub fn Aim.median_of(mixes: [Mix]) -> Aim {
+  require mixes.size > 0
+
+  (parts, whole) = over_one_denominator(
+    median(mixes, :reservoirs),
+    median(mixes, :groundwater),
+    median(mixes, :desalination),
+  )
+  Aim { parts, whole }
+}
+
+fn median(mixes: [Mix], source: Source) -> Fraction {
+  var sorted = copy mixes
+  sorted.sort_with((a, b) => a.compare(b, source) < 0)
+  (low, high) = (sorted[(sorted.size - 1) / 2], sorted[sorted.size / 2])
+  low.share(source).add(high.share(source)).mul(Fraction.of(1, 2))
+}
+
+// Returns the most that the mix differs from the aim in any share.
+pub fn Aim.gap(self, mix: Mix) -> Fraction {
+  Fraction(@scaled_gap(mix.parts), @whole.mul(mix.parts.sum()))
+}
+
+// This is the gap, times the aim's `whole` and the sum of the parts.
+fn Aim.scaled_gap(self, parts: Vector) -> Integer {
+  gaps = parts.scale(@whole).add(@parts.scale(parts.sum().neg()))
+  var largest = gaps.x.abs()
+  for gap in [gaps.y.abs(), gaps.z.abs()] {
+    if gap.compare(largest) > 0 { largest = gap }
+  }
+
+  largest
+}
+
+// Returns the mix with the least gap. Ties go to less desalination, then less groundwater.
+pub fn Aim.nearest(self, mixes: [Mix]) -> Mix {
+  require mixes.size > 0
+
+  var best = mixes[0]
+  for mix in mixes {
+    if @prefers(mix, best) { best = mix }
+  }
+
+  best
+}
+
+fn Aim.prefers(self, mix: Mix, other: Mix) -> Bool {
+  by_gap = @scaled_gap(mix.parts)
+    .mul(other.parts.sum())
+    .compare(@scaled_gap(other.parts).mul(mix.parts.sum()))
+  (by_gap, mix.compare(other, :desalination), mix.compare(other, :groundwater)) < (0, 0, 0)
+}
