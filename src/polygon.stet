@@ -109,14 +109,18 @@ pub fn Polygon.intersect(take self, other: Polygon) -> Polygon? {
 
 fn Polygon.crossings(self, other: Polygon) -> List<Mix> {
   var found = List<Mix>()
-  for at, start in other.corners {
-    line = start.parts.cross(other.corner_after(at).parts)
+  for line in other.sides() {
     for own, corner in @corners {
       if crossing(corner.parts, @corner_after(own).parts, line) is some(mix) { found.push(mix) }
     }
   }
 
   found
+}
+
+// Returns the line along each side. Its dot product with a mix in the polygon is never negative.
+pub fn Polygon.sides(self) -> List<Vector> {
+  List.filled_by(@corners.size, at => @corners[at].parts.cross(@corner_after(at).parts))
 }
 
 fn Polygon.corner_after(self, at: Size) -> Mix { @corners[(at + 1) % @corners.size] }
