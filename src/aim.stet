@@ -2,7 +2,9 @@
 // so an aim isn't a mix.
 import big { Integer }
 import ./fraction { Fraction }
+import ./grid { Row, Steps, quotient, rows_in }
 import ./mix { Mix, Source, over_one_denominator }
+import ./polygon { Polygon }
 import ./vector { Vector }
 
 // Each share is its part over `whole`, so that gaps can be compared without reducing a fraction.
@@ -42,8 +44,34 @@ fn Aim.scaled_gap(self, parts: Vector) -> Integer {
   largest
 }
 
+// Returns the nearest mix in steps that the area holds, or if there's none, its nearest corner.
+pub fn Aim.choose(self, area: Polygon, steps: Steps) -> Mix {
+  rows = rows_in(area, steps)
+  if rows.is_empty() { return @nearest(area.corners) }
+
+  mix = @nearest(rows.map(row => @nearest_in(row)))
+  if not area.contains(mix) { panic("the rows are within the area") }
+  mix
+}
+
+// Gives the answer that `nearest` would for all of the row's mixes, without trying them.
+fn Aim.nearest_in(self, row: Row) -> Mix {
+  // Reservoirs and groundwater divide the steps that are left. The larger of their two gaps grows
+  // both ways from where they miss the aim by the same amount.
+  wanted = @parts.scale(Integer.from_int(row.steps))
+  left = row.steps - row.desalination
+  even = quotient(@whole.mul_int(left).sub(wanted.x).add(wanted.y), @whole.mul_int(2), :half_down)
+  best = even.clamp(row.least, row.most)
+
+  // If desalination has the largest gap, then mixes with less groundwater may tie with that one.
+  gap = @scaled_gap(Vector.of(left - best, best, row.desalination))
+  least_groundwater = quotient(wanted.y.sub(gap), @whole, :ceiling)
+  most_reservoirs = quotient(wanted.x.add(gap), @whole, :floor)
+  row.mix(max(row.least, max(least_groundwater, left - most_reservoirs)))
+}
+
 // Returns the mix with the least gap. Ties go to less desalination, then less groundwater.
-pub fn Aim.nearest(self, mixes: [Mix]) -> Mix {
+fn Aim.nearest(self, mixes: [Mix]) -> Mix {
   require mixes.size > 0
 
   var best = mixes[0]
