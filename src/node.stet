@@ -2,10 +2,12 @@
 // given one message at a time, with its true sender, and returns those to send to every node,
 // itself included.
 import ./exchange { Exchange, Statement }
+import ./grid { Steps }
 import ./group { Group, NodeId }
 import ./middle { is_central_among, simple_middle }
 import ./mix { Mix, Source, all_meet }
 import ./pact { Pact }
+import ./plan { Plan, Record }
 import ./polygon { Polygon }
 import ./safe_area { Proposal, breaking, safe_area }
 import ./shortening { is_within_leeway, shortened }
@@ -206,4 +208,15 @@ fn Node.move(edit self, view: [Proposal]) {
   middle = simple_middle(area)
   @mix = shortened(middle, @moves.map(move => move.mix) + [@start], @moves.size)
   @moves.push(Move { view: copy view, area, middle, mix: @mix })
+}
+
+// Only call this once the network is quiet. Until then, other nodes may have accepted more.
+pub fn Node.plan(self, steps: Steps) -> Plan {
+  require @exchanges.size > 0
+
+  Plan(@record(0), @record(@exchanges.size - 1), @group.liars, steps)
+}
+
+fn Node.record(self, round: Size) -> Record {
+  @exchanges[round].broadcasts.map(broadcast => broadcast.accepted)
 }

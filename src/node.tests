@@ -2,6 +2,7 @@ import big { Integer }
 import random
 import ./plain_geometry { Spot }
 import ./vector { Vector }
+import ./fraction { Fraction }
 
 fn first_of_five(rounds: Size) -> Node {
   Node(0, Group.of(5, 1) else panic("five nodes allow one liar"), rounds, Mix.of(1, 0, 0))
@@ -52,6 +53,21 @@ test "a finished node still helps the others" {
   expect node.is_finished()
   expect node.receive(4, Message { round: 0, statement: :relay(:propose, late) })
     == [Message { round: 0, statement: :relay(:echo, late) }]
+}
+
+test "the plan counts a proposal that's accepted after the node has moved on" {
+  var node = first_of_five(1)
+  _ = node.play(0, two_camps_and_an_outlier()[..4])
+  expect node.is_finished() and node.plan(2).missing == [4]
+
+  late = Statement.relay(:ready, Proposal { author: 4, mix: Mix.of(0, 0, 1) })
+  for sender in 1..4 {
+    _ = node.receive(sender, Message { round: 0, statement: late })
+  }
+
+  plan = node.plan(2)
+  expect plan.missing.is_empty() and plan.proposals.size == 5
+  expect plan.gap == Fraction.of(1, 2)
 }
 
 test "a round past the last is ignored" {

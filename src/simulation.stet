@@ -7,6 +7,7 @@ import ./agreement {
   nodes_converge, views_overlap,
 }
 import ./fraction { Fraction }
+import ./grid { Steps }
 import ./group { Group, NodeId }
 import ./liar { Lie }
 import ./middle { spread_after }
@@ -14,6 +15,7 @@ import ./mix { Mix, Source, agree_within }
 import ./network { Delays, Network, Packet }
 import ./node { Message, Node, all_keep }
 import ./pact { Pact }
+import ./plan { Plan }
 import ./ratio { Ratio }
 import ./transcript { Roster, stays_matched, stays_sound }
 import ./vector { Limit }
@@ -194,6 +196,11 @@ pub fn Council.has_agreed(self, outcome: Outcome, tolerance: Fraction) -> Bool {
   claim if result { @ends_within(outcome, tolerance.value()) }
 
   agree_within(@honest_ids().map(id => outcome.nodes[id].mix), tolerance)
+}
+
+// The honest nodes all arrive at the same plan, so it's enough to ask one.
+pub fn Council.adopted_plan(self, outcome: Outcome, steps: Steps) -> Plan {
+  outcome.nodes[@honest_ids()[0]].plan(steps)
 }
 
 fn Council.send_to_all(

@@ -21,7 +21,8 @@ test "a council is refused if it's too small, or has more liars than stated" {
 // Runs the council, checks the rules in NOTES.md at each round, and returns the last honest mixes.
 fn checked_run(council: Council, tolerance: Fraction, delays: Delays, seed: Int) -> List<Mix> {
   (ids, rounds) = (council.honest_ids(), rounds_needed(tolerance))
-  nodes = council.run(rounds, delays, seed).nodes
+  outcome = council.run(rounds, delays, seed)
+  nodes = outcome.nodes
   var mixes = ids.map(id => council.planners[id].mix)
   supported = Polygon.around(mixes)
   for round in 0..rounds {
@@ -51,7 +52,17 @@ fn checked_run(council: Council, tolerance: Fraction, delays: Delays, seed: Int)
 
   expect mixes == ids.map(id => nodes[id].mix)
   expect not spread(mixes).exceeds(tolerance)
+  for steps in [3, 20] { check_plan(council, outcome, supported, steps) }
   mixes
+}
+
+fn check_plan(council: Council, outcome: Outcome, supported: Polygon, steps: Steps) {
+  plan = council.adopted_plan(outcome, steps)
+  for id in council.honest_ids() { expect outcome.nodes[id].plan(steps) == plan }
+  expect supported.contains(plan.mix)
+  expect plan.blends.any(blend => blend.portions.all(portion => {
+    council.planners[portion.proposal.author] == Planner { mix: portion.proposal.mix }
+  }))
 }
 
 // The first spots are the liars', and the seed shuffles the seats.
