@@ -35,6 +35,7 @@ all five proposals, and draw these polygons, each given by its corners:
 | `--network NAME` | hostile | `steady`, `jittery` (random delays) or `hostile` (timed to keep the nodes apart). |
 | `--seed N` | 1 | Decides the delays and the forgeries. |
 | `--exact` | | Prints the polygons in fractions. The final mixes always have them. |
+| `--plan STEP` | | Prints one plan to adopt, and not the rounds. STEP is 1/K for a whole K from 1 to 10,000, as in `5%`. |
 
 A refused command exits with 2, one that can't write its output with 101, and one whose pipe was
 closed with 141. There's a polygon for every set of possible liars, so the work grows steeply:
@@ -51,6 +52,31 @@ With one liar, 80 nodes take about 20 s.
    apart as the honest nodes were (src/middle.stet).
 5. It moves there, unless the fractions have grown long. Then it moves to a shorter mix right beside
    its aim, which is printed as `shortened` (src/shortening.stet).
+
+## One plan to adopt
+The final mixes differ a little, and rounding one by hand can leave the honest polygon. With
+`--plan`, the honest nodes all arrive at one mix in round numbers, with no more messages. Adding
+`--plan 1%` to the command above ends its output with round 1's proposals, and then:
+
+    backed area     (30%, 20%, 50%) (35%, 17.5%, 47.5%) (~43.08%, ~21.54%, ~35.38%) (~41.67%, ~23.89%, ~34.44%)
+    adopt           (42%, 22%, 36%) = (21/50, 11/50, 9/25)
+    off the aim by  ~1.07%
+    blend           52/75 of node 1 + 1/50 of node 2 + 43/150 of node 5
+    blend           8/25 of node 1 + 14/25 of node 3 + 3/25 of node 4
+    blend           8/35 of node 2 + 2/35 of node 3 + 5/7 of node 4
+
+- The *backed area* is what round 1's proposals support, whoever lied. A node whose proposal was
+  never accepted is a known liar, and is listed as `missing` (src/plan.stet).
+- The plan is that area's mix in whole steps that's nearest the *aim*, which is each source's median
+  share in the last round's proposals. If the area has no such mix, the plan is its nearest corner,
+  marked `not in steps` (src/aim.stet).
+- Each *blend* of starting proposals gives exactly the plan. Whoever lied, at least one of them uses
+  honest proposals alone (src/blend.stet).
+
+The nodes work out the plan once the network is quiet. The simulator can see when that is, but a real
+node can't. So the plan relies on a deadline by which every honest message has come.
+
+A plan needs at least one round, so it's refused with `--tolerance 1`. NOTES.md has the exact rules.
 
 ## What's proved, and what's tested
 **Proved,** for groups of any size, on every network and seed, and for every run that returns:

@@ -6,6 +6,7 @@ import io
 import system
 import ./agreement { areas_overlap }
 import ./fraction { Fraction }
+import ./grid { Steps }
 import ./group { smallest_group }
 import ./liar { Lie }
 import ./middle { rounds_needed, spread_after }
@@ -26,10 +27,14 @@ data Options {
   network: Delays = :hostile,  // how messages are delayed
   seed: Int = 1,               // decides the delays and the forgeries
   exact: Bool,                 // print the polygons in fractions, not percentages
+  plan: Text?,                 // print one plan in steps such as 5%, and not the rounds
 }
 
 Options is cli.Cli {
-  proposals as "PROPOSAL", tolerance as "--tolerance SHARE", network as "--network"
+  proposals as "PROPOSAL",
+  tolerance as "--tolerance SHARE",
+  network as "--network",
+  plan as "--plan STEP"
 }
 
 type Proposals = List<Text> where it.size > 0
@@ -84,6 +89,21 @@ fn parse_tolerance(text: Str) -> Fraction {
   fail Invalid { message: "--tolerance has to be above 0 and at most 1, as in 1/1000 or 0.1%" }
 }
 
+fn parse_steps(text: Str, rounds: Size) -> Steps {
+  if rounds == 0 {
+    fail Invalid { message: "--plan needs at least one round, so --tolerance has to be below 1" }
+  }
+
+  if Fraction.parse(text.trim()) is some(step)
+      and step.numerator.to_int() == 1
+      and step.denominator.to_int() is some(count)
+      and Steps.of(count) is some(steps) {
+    return steps
+  }
+
+  fail Invalid { message: "--plan has to be 1/K for a whole K from 1 to 10,000, as in 1/20 or 5%" }
+}
+
 // It can't reach a clock, a file or fresh random numbers, so the same options print the same run.
 fn run(options: Options) uses Console {
   // Final mixes are never printed unless they're within the tolerance.
@@ -94,12 +114,15 @@ fn run(options: Options) uses Console {
   council = parse_council(options.proposals, options.liars)
   tolerance = parse_tolerance(options.tolerance)
   rounds = rounds_needed(tolerance)
+  steps: Steps? = if options.plan is some(step) { parse_steps(step, rounds) } else { none }
   notation: report.Notation = if options.exact { :fractions } else { :percentages }
   Console.print(report.opening(council, rounds, tolerance, notation))
 
   outcome = council.run(rounds, options.network, options.seed)
-  for round in 0..rounds {
-    Console.print(report.polygons(council, outcome, round, notation))
+  if steps is none {
+    for round in 0..rounds {
+      Console.print(report.polygons(council, outcome, round, notation))
+    }
   }
 
   // There were enough rounds, so the check is only for the step that isn't proved.
@@ -114,6 +137,9 @@ fn run(options: Options) uses Console {
   }
 
   Console.print(report.closing(council, outcome))
+  if steps is some(count) {
+    Console.print(report.adoption(council.adopted_plan(outcome, count), notation))
+  }
 }
 
 fn main() -> u8 {

@@ -53,6 +53,98 @@ test "nine nodes that are kept apart finish, in numbers of under 100 digits" wit
   })
 }
 
+const one_liar: Str = embed "../test/plans/one_liar.out"
+
+test "a plan follows the final mixes, in place of the rounds" with scenarios {
+  with_tool(() => {
+    expect run_command("{four_plans} stubborn:0,0,1 --plan 1%")
+      == CommandResult { stdout: one_liar }
+  })
+}
+
+const corner: Str = embed "../test/plans/corner.out"
+
+test "an area with no mix in steps gives a corner" with scenarios {
+  with_tool(() => {
+    expect run_command("{four_plans} stubborn:0,0,1 --tolerance 0.7 --network steady --plan 25%")
+      == CommandResult { stdout: corner }
+  })
+}
+
+const silent_liar: Str = embed "../test/plans/silent_liar.out"
+
+test "a silent liar is listed as missing, and --exact applies to the plan" with scenarios {
+  with_tool(() => {
+    expect run_command(
+      "55%,30%,15% silent:0,0,1 40%,45%,15% 45%,25%,30% 35%,35%,30% --exact --plan 1/20"
+    ) == CommandResult { stdout: silent_liar }
+  })
+}
+
+const same_proposal: Str = embed "../test/plans/same_proposal.out"
+
+test "nodes with the same proposal share a row, but not a blend" with scenarios {
+  with_tool(() => {
+    plans = "50%,30%,20% 45%,40%,15% 50%,30%,20% 60%,25%,15% 35%,35%,30% 40%,25%,35% 55%,15%,30%"
+    expect run_command("{plans} --network jittery --seed 4 --plan 0.05")
+      == CommandResult { stdout: same_proposal }
+  })
+}
+
+const two_liars: Str = embed "../test/plans/two_liars.out"
+
+test "with one of two liars missing, one node is still in doubt" with scenarios {
+  with_tool(() => {
+    plans = [
+      "50%,30%,20% 30%,50%,20% silent:1,0,0 40%,20%,40% 62%,28%,10%",
+      "stubborn:0,1,0 35%,35%,30% 55%,10%,35% 44%,44%,12%",
+    ].join(" ")
+    expect run_command("{plans} --liars 2 --plan 2%") == CommandResult { stdout: two_liars }
+  })
+}
+
+const tie: Str = embed "../test/plans/tie.out"
+
+test "a tie goes to less desalination" with scenarios {
+  with_tool(() => {
+    expect run_command("0,0,1 0,1,0 1,0,0 --liars 0 --plan 1/2") == CommandResult { stdout: tie }
+  })
+}
+
+test "a plan leaves the opening and the final mixes as they were" with scenarios {
+  with_tool(() => {
+    command = "{four_plans} forger:0,0,1 --network jittery --tolerance 1/4"
+    paragraphs =
+      run_command(command).stdout.split_text("\n\n").filter(text => not text.starts_with("Round"))
+    expect run_command("{command} --plan 1").stdout
+      .starts_with("{paragraphs.join("\n\n")}\nPlan in steps of 1\n")
+  })
+}
+
+test "a step has to be 1/K, for K from 1 to 10,000" with scenarios {
+  with_tool(() => {
+    for step in ["3%", "0", "2", "2/3", "1/10001", "1/18446744073709551617", "1/0", "-1%", "fine"] {
+      expect run_command("{four_plans} stubborn:0,0,1 --plan {step}")
+        == refusal("--plan has to be 1/K for a whole K from 1 to 10,000, as in 1/20 or 5%")
+    }
+
+    for (step, printed) in [("100%", "1"), ("2/6", "1/3"), ("0.01%", "1/10000")] {
+      run = run_command("1,0,0 --liars 0 --plan {step}")
+      expect run.stdout.contains("\nPlan in steps of {printed}\n")
+      expect run.stdout.ends_with("  blend           1 of node 1\n")
+    }
+
+    expect run_command("--help").stdout.contains("--plan STEP")
+  })
+}
+
+test "a plan is refused if there are no rounds" with scenarios {
+  with_tool(() => {
+    expect run_command("{four_plans} stubborn:0,0,1 --tolerance 1 --plan 1%")
+      == refusal("--plan needs at least one round, so --tolerance has to be below 1")
+  })
+}
+
 test "a group that's too small is refused" with scenarios {
   with_tool(() => {
     expect run_command(four_plans) == refusal("allowing for 1 liar takes at least 5 nodes, not 4")

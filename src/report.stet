@@ -1,8 +1,10 @@
 // The text that describes a run. Nodes and rounds are numbered from 1 here.
+import ./blend { Blend }
 import ./fraction { Fraction }
 import ./group { NodeId }
 import ./mix { Mix, spread }
 import ./node { Move }
+import ./plan { Plan }
 import ./polygon { Polygon }
 import ./safe_area { Proposal, omitting, polygon_of }
 import ./simulation { Council, Outcome }
@@ -48,11 +50,7 @@ pub fn polygons(council: Council, outcome: Outcome, round: Size, notation: Notat
 }
 
 fn move_rows(move: Move, liars: Size, notation: Notation) -> List<Text> {
-  var rows = List<Text>()
-  for mix, alike in move.view.group_by(proposal => proposal.mix) {
-    rows.push(row("from {authors(alike)}", notation.mix(mix)))
-  }
-
+  var rows = proposal_rows(move.view, notation)
   if liars > 0 {
     for kept in omitting(move.view, liars) {
       omitted = move.view.filter(proposal => not kept.has(proposal))
@@ -64,6 +62,13 @@ fn move_rows(move: Move, liars: Size, notation: Notation) -> List<Text> {
   note = if move.mix == move.middle { "" } else { "  shortened" }
   rows.push(row("new mix", "{notation.mix(move.mix)}{note}"))
   rows
+}
+
+// Nodes that proposed the same mix share a row.
+fn proposal_rows(proposals: [Proposal], notation: Notation) -> List<Text> {
+  proposals
+    .group_by(proposal => proposal.mix)
+    .map((mix, alike) => row("from {authors(alike)}", notation.mix(mix)))
 }
 
 // The final mixes are given in both notations.
@@ -84,6 +89,26 @@ pub fn closing(council: Council, outcome: Outcome) -> Text {
   (messages, elapsed) = (outcome.messages.with_commas(), outcome.elapsed_ms.with_commas())
   lines.push(row("network", "{messages} messages in {elapsed} simulated ms"))
   lines.join("\n")
+}
+
+// The plan is given in both notations, and its blends in fractions.
+pub fn adoption(plan: Plan, notation: Notation) -> Text {
+  var lines: List<Text> = ["", "Plan in steps of {Fraction.of(1, plan.steps)}"]
+  lines += proposal_rows(plan.proposals, notation)
+  if not plan.missing.is_empty() { lines.push(row("missing", numbered(plan.missing))) }
+  lines.push(row("backed area", notation.polygon(plan.area)))
+
+  note = if plan.is_in_steps() { "" } else { "  not in steps" }
+  lines.push(row("adopt", "{plan.mix.percentages()} = {plan.mix}{note}"))
+  lines.push(row("off the aim by", notation.share(plan.gap)))
+  for blend in plan.blends { lines.push(row("blend", recipe(blend))) }
+  lines.join("\n")
+}
+
+fn recipe(blend: Blend) -> Text {
+  blend.portions
+    .map(portion => "{portion.weight} of node {portion.proposal.author + 1}")
+    .join(" + ")
 }
 
 fn honest_polygon(council: Council) -> Polygon {
