@@ -11,6 +11,10 @@ pub spec fn Ratio.at_most(self, other: Ratio) -> Bool {
   @above * other.below <= other.above * @below
 }
 
+pub spec fn Ratio.plus(self, other: Ratio) -> Ratio {
+  Ratio { above: @above * other.below + other.above * @below, below: @below * other.below }
+}
+
 pub spec fn Ratio.minus(self, other: Ratio) -> Ratio {
   Ratio { above: @above * other.below - other.above * @below, below: @below * other.below }
 }

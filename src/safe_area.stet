@@ -11,6 +11,11 @@ pub spec fn breaking(proposals: [Proposal], limit: Limit) -> Int {
   proposals.count(proposal => not proposal.mix.meets(limit))
 }
 
+// How many of the proposals aren't from honest nodes.
+pub spec fn lies_among(proposals: [Proposal], is_liar: [Bool]) -> Int {
+  proposals.count(proposal => is_liar.get(proposal.author) != false)
+}
+
 pub fn polygon_of(proposals: [Proposal]) -> Polygon {
   claim every limit: Limit {
     if breaking(proposals, limit) == 0 { all_meet(result.corners, limit) }
@@ -24,6 +29,12 @@ pub fn omitting(proposals: [Proposal], count: Size) -> List<List<Proposal>> {
   claim every limit: Limit {
     if breaking(proposals, limit) <= count <= proposals.size {
       any kept in result { breaking(kept, limit) == 0 }
+    }
+  }
+
+  claim every is_liar: List<Bool> {
+    if lies_among(proposals, is_liar) <= count <= proposals.size {
+      any kept in result { lies_among(kept, is_liar) == 0 }
     }
   }
 

@@ -50,9 +50,13 @@ pub fn Vector.cross(self, other: Vector) -> Vector {
 pub fn turn(a: Vector, b: Vector, c: Vector) -> Int {
   claim (result > 0) == (determinant(a, b, c) > 0) and (result < 0) == (determinant(a, b, c) < 0)
 
-  volume = a.cross(b).dot(c)
-  prove volume.value() == determinant(a, b, c)
-  volume.sign()
+  volume(a, b, c).sign()
+}
+
+pub fn volume(a: Vector, b: Vector, c: Vector) -> Integer {
+  claim result.value() == determinant(a, b, c)
+
+  a.cross(b).dot(c)
 }
 
 // A straight-line limit on mixes, such as "at most twice as much desalination as groundwater".
