@@ -3,9 +3,9 @@
 import big { Integer }
 import ./fraction { Fraction }
 import ./grid { Row, Steps, quotient, rows_in }
-import ./mix { Mix, Source, over_one_denominator }
+import ./mix { Mix, Source, all_meet, over_one_denominator }
 import ./polygon { Polygon }
-import ./vector { Vector }
+import ./vector { Limit, Vector }
 
 // Each share is its part over `whole`, so that gaps can be compared without reducing a fraction.
 pub type Aim { parts: Vector, whole: Integer }
@@ -46,6 +46,10 @@ fn Aim.scaled_gap(self, parts: Vector) -> Integer {
 
 // Returns the nearest mix in steps that the area holds, or if there's none, its nearest corner.
 pub fn Aim.choose(self, area: Polygon, steps: Steps) -> Mix {
+  claim every limit: Limit {
+    if all_meet(area.corners, limit) { result.meets(limit) }
+  }
+
   rows = rows_in(area, steps)
   if rows.is_empty() { return @nearest(area.corners) }
 
@@ -73,6 +77,7 @@ fn Aim.nearest_in(self, row: Row) -> Mix {
 // Returns the mix with the least gap. Ties go to less desalination, then less groundwater.
 fn Aim.nearest(self, mixes: [Mix]) -> Mix {
   require mixes.size > 0
+  claim mixes.has(result)
 
   var best = mixes[0]
   for mix in mixes {

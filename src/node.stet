@@ -217,6 +217,10 @@ pub fn Node.plan(self, steps: Steps) -> Plan {
   Plan(@record(0), @record(@exchanges.size - 1), @group.liars, steps)
 }
 
-fn Node.record(self, round: Size) -> Record {
+pub fn Node.record(self, round: Size) -> Record {
+  require round < @exchanges.size
+  claim result.size == @group.size
+  claim every author, accepted in result { accepted == @accepted(round, author) }
+
   @exchanges[round].broadcasts.map(broadcast => broadcast.accepted)
 }

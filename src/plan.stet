@@ -8,10 +8,24 @@ import ./grid { Steps }
 import ./group { NodeId }
 import ./mix { Mix }
 import ./polygon { Polygon }
-import ./safe_area { Proposal, safe_area }
+import ./safe_area { Proposal, breaking, lies_among, safe_area }
+import ./vector { Limit }
 
 // The mix that a node has accepted from each author in one round, even after moving on.
 pub type Record = List<Mix?>
+
+// There are no more liars than were stated, and the record has every honest node's proposal.
+pub spec fn only_liars_are_missing(record: Record, is_liar: [Bool], liars: Int) -> Bool {
+  is_liar.size == record.size
+    and is_liar.count(lies => lies) <= liars
+    and every author, accepted in record { is_liar[author] or accepted is not none }
+}
+
+pub spec fn honest_entries_meet(record: Record, is_liar: [Bool], limit: Limit) -> Bool {
+  every author, accepted in record {
+    if is_liar.get(author) == false and accepted is some(mix) { mix.meets(limit) }
+  }
+}
 
 pub data Plan {
   steps: Steps,
@@ -25,8 +39,47 @@ pub data Plan {
 
 // The first round says which mixes are backed, and the last says which of them to prefer.
 pub fn Plan.new(first: Record, last: Record, liars: Size, steps: Steps) -> Plan {
+  claim every blend in result.blends {
+    blend.gives(result.mix) and blend.draws_on(result.proposals)
+  }
+
+  claim every proposal in result.proposals {
+    first.get(proposal.author) == some(some(proposal.mix))
+  }
+
+  // Whoever lied, a blend does without them, and the plan is in the polygon of the others.
+  claim every is_liar: List<Bool> {
+    if only_liars_are_missing(first, is_liar, liars) {
+      any blend in result.blends { blend.avoids(is_liar) }
+    }
+  }
+
+  claim every is_liar: List<Bool> {
+    every limit: Limit {
+      if only_liars_are_missing(first, is_liar, liars)
+          and honest_entries_meet(first, is_liar, limit) {
+        result.mix.meets(limit)
+      }
+    }
+  }
+
   var proposals = List<Proposal>(), missing = List<NodeId>()
   for author, accepted in first {
+    invariant every proposal in proposals { first.get(proposal.author) == some(some(proposal.mix)) }
+    invariant every is_liar: List<Bool> {
+      if only_liars_are_missing(first, is_liar, liars) {
+        lies_among(proposals, is_liar) + missing.size == is_liar[..author].count(lies => lies)
+      }
+    }
+
+    invariant every is_liar: List<Bool> {
+      every limit: Limit {
+        if honest_entries_meet(first, is_liar, limit) {
+          breaking(proposals, limit) <= lies_among(proposals, is_liar)
+        }
+      }
+    }
+
     if accepted is some(mix) {
       proposals.push(Proposal { author, mix })
     } else {

@@ -15,7 +15,7 @@ import ./mix { Mix, Source, agree_within }
 import ./network { Delays, Network, Packet }
 import ./node { Message, Node, all_keep }
 import ./pact { Pact }
-import ./plan { Plan }
+import ./plan { Plan, honest_entries_meet, only_liars_are_missing }
 import ./ratio { Ratio }
 import ./transcript { Roster, stays_matched, stays_sound }
 import ./vector { Limit }
@@ -113,6 +113,7 @@ pub fn Council.run(self, rounds: Size, delays: Delays, seed: Int) -> Outcome {
 
   // A liar can't split the honest nodes, or put words in the mouth of one.
   claim accept_alike(roster) and act_alike(roster)
+  claim if rounds > 0 { @can_plan_from(result) }
 
   // Every honest node finishes, even if the liars say nothing.
   claim every id, node in result.nodes {
@@ -198,9 +199,48 @@ pub fn Council.has_agreed(self, outcome: Outcome, tolerance: Fraction) -> Bool {
   agree_within(@honest_ids().map(id => outcome.nodes[id].mix), tolerance)
 }
 
+// A plan needs no more than this of how a run ends.
+pub spec fn Council.can_plan_from(self, outcome: Outcome) -> Bool {
+  first = outcome.nodes.first() else return false
+  roster = @roster(outcome.nodes, first.exchanges.size)
+  roster.rounds > 0
+    and roster.is_seated()
+    and accept_alike(roster)
+    and every id, node in outcome.nodes { node.start == @planners[id].mix }
+}
+
 // The honest nodes all arrive at the same plan, so it's enough to ask one.
 pub fn Council.adopted_plan(self, outcome: Outcome, steps: Steps) -> Plan {
-  outcome.nodes[@honest_ids()[0]].plan(steps)
+  proved require @can_plan_from(outcome)
+  claim every id, node in outcome.nodes {
+    if @is_honest(id) { node.plan(steps) == result }
+  }
+
+  // The plan lies within the polygon of the honest starting proposals.
+  claim every limit: Limit {
+    if @honest_proposals_meet(limit) { result.mix.meets(limit) }
+  }
+
+  // Every blend gives exactly the plan, and one has only honest planners' starting proposals.
+  claim every blend in result.blends {
+    blend.gives(result.mix) and blend.draws_on(result.proposals)
+  }
+
+  claim any blend in result.blends {
+    every portion in blend.portions {
+      @is_honest(portion.proposal.author)
+        and portion.proposal.mix == @planners[portion.proposal.author].mix
+    }
+  }
+
+  id = @honest_ids()[0]
+  proof {
+    records_are_alike(self, outcome, id, 0)
+    records_are_alike(self, outcome, id, outcome.nodes[id].exchanges.size - 1)
+    first_record_is_true(self, outcome, id)
+  }
+
+  outcome.nodes[id].plan(steps)
 }
 
 fn Council.send_to_all(
