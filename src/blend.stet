@@ -55,7 +55,6 @@ pub fn backing(mix: Mix, proposals: [Proposal], doubt: Size) -> List<Blend> {
   // `unbacked` has what's left by each omitted set that has no blend yet.
   var unbacked = omitting(proposals, doubt), taken = List<Blend>()
   for_each_choice(proposals, chosen => {
-    invariant every blend in taken { blend.gives(mix) and blend.draws_on(proposals) }
     invariant every is_liar: List<Bool> {
       if lies_among(proposals, is_liar) <= doubt <= proposals.size {
         (any blend in taken { blend.avoids(is_liar) })

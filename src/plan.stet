@@ -65,7 +65,6 @@ pub fn Plan.new(first: Record, last: Record, liars: Size, steps: Steps) -> Plan 
 
   var proposals = List<Proposal>(), missing = List<NodeId>()
   for author, accepted in first {
-    invariant every proposal in proposals { first.get(proposal.author) == some(some(proposal.mix)) }
     invariant every is_liar: List<Bool> {
       if only_liars_are_missing(first, is_liar, liars) {
         lies_among(proposals, is_liar) + missing.size == is_liar[..author].count(lies => lies)

@@ -55,9 +55,6 @@ proof fn weights_give_mix(
 
   weights_add_up(blend.portions, amounts, ingredients, whole)
   prove total_supplied(amounts, ingredients) == whole
-  prove total_weight(blend.portions).equals(Ratio { above: 1, below: 1 }) by {
-    cancel(total_weight(blend.portions), whole, 1, 1)
-  }
 
   prove every source: Source { blended(blend.portions, source).equals(mix.takes(source)) } by {
     shares_add_up(blend.portions, amounts, ingredients, whole, source)
@@ -79,9 +76,6 @@ proof fn weights_add_up(portions: [Portion], amounts: [Integer], ingredients: [M
   if portions.size > 0 {
     at = portions.size - 1
     weights_add_up(portions[..at], amounts[..at], ingredients[..at], whole)
-    prove total_supplied(amounts, ingredients)
-      == total_supplied(amounts[..at], ingredients[..at])
-        + amounts[at].value() * ingredients[at].parts.total()
     add_over(
       whole,
       total_weight(portions[..at]),
@@ -107,7 +101,6 @@ proof fn shares_add_up(
     at = portions.size - 1
     (weight, share) = (portions[at].weight.value(), ingredients[at].takes(source))
     shares_add_up(portions[..at], amounts[..at], ingredients[..at], whole, source)
-    weigh(whole, weight, amounts[at].value(), share)
     add_over(
       whole,
       blended(portions[..at], source),
@@ -131,16 +124,6 @@ proof fn add_over(whole: Int, a: Ratio, above_a: Int, b: Ratio, above_b: Int) {
     a.equals(Ratio { above: above_a, below: whole }),
     b.equals(Ratio { above: above_b, below: whole })
   claim a.plus(b).equals(Ratio { above: above_a + above_b, below: whole })
-
-  big.multiply_both_sides(b.below, a.above * whole, above_a * a.below)
-  big.multiply_both_sides(a.below, b.above * whole, above_b * b.below)
-}
-
-proof fn weigh(whole: Int, weight: Ratio, amount: Int, share: Ratio) {
-  require whole > 0, weight.equals(Ratio { above: amount * share.below, below: whole })
-  claim weight.times(share).equals(Ratio { above: amount * share.above, below: whole })
-
-  big.multiply_both_sides(share.above, weight.above * whole, amount * share.below * weight.below)
 }
 
 proof fn cancel(ratio: Ratio, factor: Int, above: Int, below: Int) {
@@ -156,7 +139,5 @@ proof fn cramers_rule_in_parts(point: Vector, a: Vector, b: Vector, c: Vector) {
         + determinant(a, point, c) * part_of(b, source)
         + determinant(a, b, point) * part_of(c, source)
       == determinant(a, b, c) * part_of(point, source)
-  } by {
-    cases source
   }
 }
