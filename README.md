@@ -95,12 +95,18 @@ A plan needs at least one round, so it's refused with `--tolerance 1`. NOTES.md 
 - **If** any two honest nodes' common areas overlap in each round, then after r rounds their mixes
   differ by at most (7/10)^r in any share, and the final mixes are within the tolerance. That they
   overlap is only tested.
+- Every honest node arrives at the very same plan and blends, so the simulator only asks one.
+- The plan lies within the polygon of the honest starting proposals. That rests on the check below
+  that it's in the backed area.
+- Every blend has one to three of round 1's proposals, with weights above zero that add up to one and
+  give exactly the plan. At least one has only honest nodes' starting proposals, which rests on the
+  check below that every omitted set got a blend.
 
-Most of these are claims on `Council.run` in src/simulation.stet, in the terms of
-src/agreement.stet. Their arguments allow for any order of delivery and anything that a liar could
-send, so long as the network names each message's true sender and loses nothing between honest
-nodes. They start from the proposals and the tolerance as they were read, and stop at the values that
-are handed over to be printed.
+Most of these are claims on `Council.run` and `Council.adopted_plan` in src/simulation.stet, in the
+terms of src/agreement.stet. Their arguments allow for any order of delivery and anything that a
+liar could send, so long as the network names each message's true sender and loses nothing between
+honest nodes. They start from the proposals and the tolerance as they were read, and stop at the
+values that are handed over to be printed.
 
 **Checked on every run,** with a panic (exit code 101) if it fails:
 - The final mixes are within the tolerance. The check is proved to cover every pair of honest nodes
@@ -108,6 +114,7 @@ are handed over to be printed.
 - Shortening changes no share by more than a billionth in round 1, and half as much in each round
   after. The proof that the nodes converge allows for that.
 - A node has heard more than 3N proposals when it moves, and their common area isn't empty.
+- A plan in steps is in the backed area, and every omitted set got a blend.
 - No mix is built from a negative part or from nothing, and reducing a fraction leaves no remainder.
 
 **Only tested:**
@@ -120,6 +127,9 @@ are handed over to be printed.
   points.
 - The command line is read correctly, and the text shows what the nodes did. test/polygons.py works
   out every polygon in some runs with up to three liars, by its own geometry.
+- The plan is the nearest to the aim, ties go the right way, and the blends are the first in order.
+  Those are compared with trying every mix in steps and every set of nodes. test/plans.py works out
+  the printed plan by its own geometry, and checks that the finest step adds under a second.
 - Each kind of liar and of network does what it's said to.
 - The same command prints the same run. The compiler also keeps the clock, files and unseeded random
   numbers out of a run.
