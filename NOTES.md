@@ -1,7 +1,12 @@
 # Notes
 
 ## Open questions about the spec
-None. The owner has settled the six earlier ones, which are the last section here.
+**Should a current mix be kept if the proposals no longer back it?** The ticket for `--current` keeps
+any mix within one step of the plan, but that can break rules 10 and 11. With
+`1,0,0 1,0,0 0,1,0 0,1,0 stubborn:0,0,1 --plan 2% --current 49%,49%,2%`, it would keep desalination
+that only the liar wants. So a current mix is kept only if it's also in the backed area. Being in the
+honest polygon isn't enough, since the nodes don't know who lied (rule 9). A council can therefore
+still be given a change of one step or less, and no row says why.
 
 ## Rules that must always hold
 1. Every mix is three exact fractions, none negative, that add up to one.
@@ -19,6 +24,8 @@ None. The owner has settled the six earlier ones, which are the last section her
 10. The plan is a mix within the polygon of the honest starting proposals, whatever the liars send.
 11. Every printed blend gives exactly the plan, and whoever lied, at least one of them uses honest
     proposals alone.
+12. The plan is either the current mix, or the one that's adopted without `--current`.
+13. The current mix plus the exact change is the plan.
 
 ## Other rules that a user would notice
 - Shares that don't add up to exactly one are refused, never rescaled: write `1/3`, not `33%`.
@@ -45,9 +52,16 @@ None. The owner has settled the six earlier ones, which are the last section her
 - The plan's aim is each source's median share in the last round's record, or midway between the
   middle two. That record has the mixes that went into the round, and not the final ones. A known
   liar's counts too, if it was accepted. The aim needn't add up to one.
-- The plan is the mix of the backed area, in whole steps, whose largest gap from the aim is least.
-  Ties go to less desalination, then less groundwater. If the area has no mix in steps, the plan is
-  chosen among its corners in the same way, and marked `not in steps`.
+- The nodes first choose the mix of the backed area, in whole steps, whose largest gap from the aim
+  is least. Ties go to less desalination, then less groundwater. If the area has no mix in steps, they
+  choose among its corners in the same way.
+- That choice is the plan, unless the current mix is in the backed area and differs from the choice by
+  at most one step in every share. Then the current mix is the plan, with its own gap and blends. Any
+  plan that isn't in whole steps is marked `not in steps`.
+- `--current` is written like a proposal with no liar's word, and needn't be in whole steps. Anything
+  else is refused, and so is the option without `--plan`.
+- The `change` row is the plan less the current mix, or `none` if they're the same. Only an exact zero
+  has no sign, so a change too small to show reads `~+0%` or `~-0%`.
 - A blend has one to three of round 1's proposals, with weights above zero. Blends are ordered by
   fewest nodes, then by node numbers. For each omitted set, the first that uses none of it is taken,
   and those are printed once each, in that order. A blend of one node reads `1 of node 3`.
