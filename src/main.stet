@@ -138,7 +138,7 @@ fn run(options: Options) uses Console {
 
   Console.print(report.closing(council, outcome))
   if steps is some(count) {
-    Console.print(report.adoption(council.adopted_plan(outcome, count), notation))
+    Console.print(report.adoption(council.adopted_plan(outcome, count, none), notation))
   }
 }
 

@@ -211,10 +211,10 @@ fn Node.move(edit self, view: [Proposal]) {
 }
 
 // Only call this once the network is quiet. Until then, other nodes may have accepted more.
-pub fn Node.plan(self, steps: Steps) -> Plan {
+pub fn Node.plan(self, steps: Steps, current: Mix? = none) -> Plan {
   require @exchanges.size > 0
 
-  Plan(@record(0), @record(@exchanges.size - 1), @group.liars, steps)
+  Plan(@record(0), @record(@exchanges.size - 1), @group.liars, steps, current)
 }
 
 pub fn Node.record(self, round: Size) -> Record {

@@ -6,7 +6,7 @@ import ./blend { Blend, backing }
 import ./fraction { Fraction }
 import ./grid { Steps }
 import ./group { NodeId }
-import ./mix { Mix }
+import ./mix { Mix, agree_within }
 import ./polygon { Polygon }
 import ./safe_area { Proposal, breaking, lies_among, safe_area }
 import ./vector { Limit }
@@ -32,13 +32,20 @@ pub data Plan {
   proposals: List<Proposal>,  // from the first round
   missing: List<NodeId>,      // known liars
   area: Polygon,              // the backed area
+  current: Mix?,              // the mix in force
   mix: Mix,
   gap: Fraction,  // from the aim
   blends: List<Blend>,
 }
 
 // The first round says which mixes are backed, and the last says which of them to prefer.
-pub fn Plan.new(first: Record, last: Record, liars: Size, steps: Steps) -> Plan {
+pub fn Plan.new(
+  first: Record,
+  last: Record,
+  liars: Size,
+  steps: Steps,
+  current: Mix? = none,
+) -> Plan {
   claim every blend in result.blends {
     blend.gives(result.mix) and blend.draws_on(result.proposals)
   }
@@ -89,9 +96,21 @@ pub fn Plan.new(first: Record, last: Record, liars: Size, steps: Steps) -> Plan 
   doubt = Size.of(liars - missing.size) else panic("only liars are missing")
   area = safe_area(proposals, doubt)
   aim = Aim.median_of(last.filter_map(accepted => accepted))
-  mix = aim.choose(area, steps)
+  choice = aim.choose(area, steps)
+  mix = if current is some(in_force) and is_kept(in_force, choice, area, steps) {
+    in_force
+  } else {
+    choice
+  }
+
   blends = backing(mix, proposals, doubt)
-  Plan { steps, proposals, missing, area, mix, gap: aim.gap(mix), blends }
+  Plan { steps, proposals, missing, area, current, mix, gap: aim.gap(mix), blends }
+}
+
+// A change of one step isn't worth making. But however near it is, a mix outside the backed area
+// may be one that only a liar supports.
+fn is_kept(current: Mix, choice: Mix, area: Polygon, steps: Steps) -> Bool {
+  agree_within([current, choice], Fraction.of(1, steps)) and area.contains(current)
 }
 
 pub fn Plan.is_in_steps(self) -> Bool { @mix.rounded(Integer.from_int(@steps)) == @mix }

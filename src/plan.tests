@@ -31,3 +31,48 @@ test "a plan is in steps only if every share is" {
   plan = Plan(all_at(mix), all_at(mix), 1, steps)
   expect plan.mix == mix and plan.is_in_steps() == is_in_steps
 }
+
+// The whole square is backed, and the step is 10%.
+fn plan_in_square(aim: Mix, current: Mix?) -> Plan {
+  Plan(square() + [none], all_at(aim), 1, 10, current)
+}
+
+test "a current mix within one step is kept, with its own gap and blends" {
+  (current, percent_off, is_in_steps) = each(
+    (Mix.of(30, 30, 40), 0, true),
+    (Mix.of(40, 20, 40), 10, true),
+    (Mix.of(35, 35, 30), 10, false),
+    (Mix.of(31, 32, 37), 3, false),
+  )
+  plan = plan_in_square(Mix.of(30, 30, 40), current)
+  expect plan.mix == current and plan.is_in_steps() == is_in_steps
+  expect plan.gap == Fraction.of(percent_off, 100)
+  expect plan.blends == backing(current, plan.proposals, 0)
+}
+
+test "a current mix that's over a step away in any one share isn't kept" {
+  aim = Mix.of(300, 300, 400)
+  (x, y, z) = each((101, -50, -51), (-50, 101, -51), (-50, -51, 101))
+  way = each(1, -1)
+  current = Mix.of(300 + way * x, 300 + way * y, 400 + way * z)
+  expect plan_in_square(aim, current) == Plan { ..plan_in_square(aim, none), current }
+}
+
+test "the step is measured from the plan, and not from the aim" {
+  aim = Mix.of(34, 30, 36)
+  expect plan_in_square(aim, Mix.of(20, 30, 50)).mix == Mix.of(20, 30, 50)
+  expect plan_in_square(aim, Mix.of(41, 30, 29)).mix == Mix.of(30, 30, 40)
+}
+
+test "a current mix is kept on the backed area's edge, but not just past it" {
+  aim = Mix.of(500, 200, 300)
+  expect plan_in_square(aim, Mix.of(500, 201, 299)).mix == Mix.of(500, 201, 299)
+  expect plan_in_square(aim, Mix.of(501, 200, 299)).mix == aim
+}
+
+test "a current mix is preferred to a corner too" {
+  (corner, other) = (Mix.of(5, 3, 2), Mix.of(2, 6, 2))
+  expect Plan([corner, other], [corner, corner], 0, 4).mix == corner
+  expect Plan([corner, other], [corner, corner], 0, 4, Mix.of(3, 5, 2)).mix == Mix.of(3, 5, 2)
+  expect Plan([corner, other], [corner, corner], 0, 4, other).mix == corner
+}

@@ -210,10 +210,10 @@ pub spec fn Council.can_plan_from(self, outcome: Outcome) -> Bool {
 }
 
 // The honest nodes all arrive at the same plan, so it's enough to ask one.
-pub fn Council.adopted_plan(self, outcome: Outcome, steps: Steps) -> Plan {
+pub fn Council.adopted_plan(self, outcome: Outcome, steps: Steps, current: Mix?) -> Plan {
   proved require @can_plan_from(outcome)
   claim every id, node in outcome.nodes {
-    if @is_honest(id) { node.plan(steps) == result }
+    if @is_honest(id) { node.plan(steps, current) == result }
   }
 
   // The plan lies within the polygon of the honest starting proposals.
@@ -240,7 +240,7 @@ pub fn Council.adopted_plan(self, outcome: Outcome, steps: Steps) -> Plan {
     first_record_is_true(self, outcome, id)
   }
 
-  outcome.nodes[id].plan(steps)
+  outcome.nodes[id].plan(steps, current)
 }
 
 fn Council.send_to_all(

@@ -52,13 +52,20 @@ fn checked_run(council: Council, tolerance: Fraction, delays: Delays, seed: Int)
 
   expect mixes == ids.map(id => nodes[id].mix)
   expect not spread(mixes).exceeds(tolerance)
-  for steps in [3, 20] { check_plan(council, outcome, supported, steps) }
+  for steps in [3, 20] { check_plan(council, outcome, supported, steps, none) }
+
+  // At the coarsest step any current mix is near enough to keep, even a liar's proposal.
+  for planner in council.planners.filter(planner => planner.lie is not none) {
+    check_plan(council, outcome, supported, 1, planner.mix)
+  }
+
+  check_plan(council, outcome, supported, 20, mixes[0])
   mixes
 }
 
-fn check_plan(council: Council, outcome: Outcome, supported: Polygon, steps: Steps) {
-  plan = council.adopted_plan(outcome, steps)
-  for id in council.honest_ids() { expect outcome.nodes[id].plan(steps) == plan }
+fn check_plan(council: Council, outcome: Outcome, supported: Polygon, steps: Steps, current: Mix?) {
+  plan = council.adopted_plan(outcome, steps, current)
+  for id in council.honest_ids() { expect outcome.nodes[id].plan(steps, current) == plan }
   expect supported.contains(plan.mix)
   expect plan.blends.any(blend => blend.portions.all(portion => {
     council.planners[portion.proposal.author] == Planner { mix: portion.proposal.mix }
