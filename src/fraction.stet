@@ -85,7 +85,7 @@ pub fn Fraction.in_steps(self, steps: Integer) -> Integer {
 }
 
 // Rounds to two places, and begins with ~ if that changed the number, as in 12.5% and ~33.33%.
-pub fn Fraction.percent(self) -> Text {
+pub fn Fraction.percent(self, sign: Str = "") -> Text {
   require @numerator.sign() >= 0
 
   steps = Integer.from_int(10_000)
@@ -93,8 +93,19 @@ pub fn Fraction.percent(self) -> Text {
   mark = if Fraction(rounded, steps) == self { "" } else { "~" }
   digits = rounded.decimal().pad_start(3, '0')
   number = "{digits[..digits.size - 2]}.{digits[digits.size - 2..]}"
-  "{mark}{number.trim_suffix("0").trim_suffix("0").trim_suffix(".")}%"
+  "{mark}{sign}{number.trim_suffix("0").trim_suffix("0").trim_suffix(".")}%"
 }
+
+// The sign is the exact number's, so one that's too small to show reads ~+0% or ~-0%.
+pub fn Fraction.signed_percent(self) -> Text { @abs().percent(@sign()) }
+
+pub fn Fraction.signed_text(self) -> Text { "{@sign()}{@abs()}" }
+
+fn Fraction.sign(self) -> Text {
+  if @numerator.is_zero() { "" } else if @numerator.negative { "-" } else { "+" }
+}
+
+fn Fraction.abs(self) -> Fraction { Fraction { ..self, numerator: @numerator.abs() } }
 
 pub Fraction is Shown {
   fn text(self) -> Text {

@@ -31,3 +31,15 @@ test "a percentage is marked if it was rounded" {
   expect Fraction.of(2, 3).percent() == "~66.67%"
   expect Fraction.of(1, 1_000_000).percent() == "~0%"
 }
+
+test "a signed number has its sign after any ~, and only an exact zero has none" {
+  (number, percent, text) = each(
+    (Fraction.of(1, 50), "+2%", "+1/50"),
+    (Fraction.of(-1, 1), "-100%", "-1"),
+    (Fraction.of(0, 1), "0%", "0"),
+    (Fraction.of(-1, 75), "~-1.33%", "-1/75"),
+    (Fraction.of(1, 1_000_000), "~+0%", "+1/1000000"),
+    (Fraction.of(-1, 1_000_000), "~-0%", "-1/1000000"),
+  )
+  expect number.signed_percent() == percent and number.signed_text() == text
+}

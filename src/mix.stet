@@ -158,6 +158,11 @@ pub fn Mix.compare(self, other: Mix, source: Source) -> Int {
   @part(source).mul(other.parts.sum()).compare(other.part(source).mul(@parts.sum()))
 }
 
+// Returns how much more this mix takes from the source than `current` does, which may be negative.
+pub fn Mix.change_from(self, current: Mix, source: Source) -> Fraction {
+  @share(source).sub(current.share(source))
+}
+
 // Gives each source the next one's share.
 pub fn Mix.rotated(self) -> Mix {
   Mix.of_ratio(Vector { x: @parts.y, y: @parts.z, z: @parts.x })

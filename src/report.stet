@@ -2,7 +2,7 @@
 import ./blend { Blend }
 import ./fraction { Fraction }
 import ./group { NodeId }
-import ./mix { Mix, spread }
+import ./mix { Mix, Source, spread }
 import ./node { Move }
 import ./plan { Plan }
 import ./polygon { Polygon }
@@ -97,9 +97,14 @@ pub fn adoption(plan: Plan, notation: Notation) -> Text {
   lines += proposal_rows(plan.proposals, notation)
   if not plan.missing.is_empty() { lines.push(row("missing", numbered(plan.missing))) }
   lines.push(row("backed area", notation.polygon(plan.area)))
+  if plan.current is some(current) { lines.push(row("current", notation.mix(current))) }
 
   note = if plan.is_in_steps() { "" } else { "  not in steps" }
   lines.push(row("adopt", "{plan.mix.percentages()} = {plan.mix}{note}"))
+  if plan.current is some(current) {
+    lines.push(row("change", notation.change(current, plan.mix)))
+  }
+
   lines.push(row("off the aim by", notation.share(plan.gap)))
   for blend in plan.blends { lines.push(row("blend", recipe(blend))) }
   lines.join("\n")
@@ -126,6 +131,20 @@ fn Notation.mix(self, mix: Mix) -> Text {
   match self {
     :percentages => mix.percentages()
     :fractions => "{mix}"
+  }
+}
+
+fn Notation.change(self, current: Mix, adopted: Mix) -> Text {
+  if adopted == current { return "none" }
+
+  changes = Source.all.map(source => @signed_share(adopted.change_from(current, source)))
+  "({changes.join(", ")})"
+}
+
+fn Notation.signed_share(self, share: Fraction) -> Text {
+  match self {
+    :percentages => share.signed_percent()
+    :fractions => share.signed_text()
   }
 }
 

@@ -28,3 +28,10 @@ test "there's one row for each set of possible liars" {
     without_rows(List.filled_by(heard, author => Proposal { author, mix: Mix.of(1, 1, 1) }), liars)
   expect rows.size == sets and Set.of(rows).size == sets
 }
+
+test "a change is the plan less the current mix, or none" {
+  (current, adopted) = (Mix.of(2, 1, 3), Mix.of(3, 1, 2))
+  expect Notation.percentages.change(current, adopted) == "(~+16.67%, 0%, ~-16.67%)"
+  expect Notation.fractions.change(current, adopted) == "(+1/6, 0, -1/6)"
+  expect each(Notation.all).change(current, current) == "none"
+}
