@@ -3,10 +3,10 @@
 ## Open questions about the spec
 **Should a current mix be kept if the proposals no longer back it?** The ticket for `--current` keeps
 any mix within one step of the plan, but that can break rules 10 and 11. With
-`1,0,0 1,0,0 0,1,0 0,1,0 stubborn:0,0,1 --plan 2% --current 49%,49%,2%`, it would keep desalination
-that only the liar wants. So a current mix is kept only if it's also in the backed area. Being in the
-honest polygon isn't enough, since the nodes don't know who lied (rule 9). A council can therefore
-still be given a change of one step or less, and no row says why.
+`1,0,0 1,0,0 0,1,0 0,1,0 stubborn:0,0,1 --network steady --plan 2% --current 49%,49%,2%`, it would
+keep desalination that only the liar wants. So a current mix is kept only if it's also in the backed
+area. Being in the honest polygon isn't enough, since the nodes don't know who lied (rule 9). A
+council can therefore still be given a change of one step or less, and no row says why.
 
 ## Rules that must always hold
 1. Every mix is three exact fractions, none negative, that add up to one.

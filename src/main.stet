@@ -28,18 +28,33 @@ data Options {
   seed: Int = 1,               // decides the delays and the forgeries
   exact: Bool,                 // print the polygons in fractions, not percentages
   plan: Text?,                 // print one plan in steps such as 5%, and not the rounds
+  current: Text?,              // the mix in force, which --plan keeps if backed and within a step
 }
 
 Options is cli.Cli {
   proposals as "PROPOSAL",
   tolerance as "--tolerance SHARE",
   network as "--network",
-  plan as "--plan STEP"
+  plan as "--plan STEP",
+  current as "--current MIX"
 }
 
 type Proposals = List<Text> where it.size > 0
 
 type Invalid { message: Text }
+
+// `name` says which argument is at fault.
+fn parse_mix(text: Str, name: Str) -> Mix {
+  Mix.parse(text) catch e {
+    reason: Text = match e {
+      :not_three_shares => "expected three shares, as in 50%,30%,20%"
+      :not_a_share => "a share is a number from 0 to 1, written as in 1/4, 0.25 or 25%"
+      :wrong_total(total) => "the shares add up to {total}, not 1"
+    }
+
+    fail Invalid { message: "{name}: {reason}" }
+  }
+}
 
 fn parse_planner(text: Str, number: Int) -> Planner {
   (prefix, rest) = text.cut(':')
@@ -49,16 +64,7 @@ fn parse_planner(text: Str, number: Int) -> Planner {
     fail Invalid { message: "proposal {number}: the kinds of liar are {words}" }
   }
 
-  mix = Mix.parse(rest else text) catch e {
-    reason: Text = match e {
-      :not_three_shares => "expected three shares, as in 50%,30%,20%"
-      :not_a_share => "a share is a number from 0 to 1, written as in 1/4, 0.25 or 25%"
-      :wrong_total(total) => "the shares add up to {total}, not 1"
-    }
-
-    fail Invalid { message: "proposal {number}: {reason}" }
-  }
-
+  mix = parse_mix(rest else text, "proposal {number}")
   Planner { mix, lie: if rest is none { none } else { lie } }
 }
 
@@ -104,6 +110,11 @@ fn parse_steps(text: Str, rounds: Size) -> Steps {
   fail Invalid { message: "--plan has to be 1/K for a whole K from 1 to 10,000, as in 1/20 or 5%" }
 }
 
+fn parse_current(text: Str, steps: Steps?) -> Mix {
+  if steps is none { fail Invalid { message: "--current needs --plan" } }
+  parse_mix(text, "--current")
+}
+
 // It can't reach a clock, a file or fresh random numbers, so the same options print the same run.
 fn run(options: Options) uses Console {
   // Final mixes are never printed unless they're within the tolerance.
@@ -115,6 +126,7 @@ fn run(options: Options) uses Console {
   tolerance = parse_tolerance(options.tolerance)
   rounds = rounds_needed(tolerance)
   steps: Steps? = if options.plan is some(step) { parse_steps(step, rounds) } else { none }
+  current: Mix? = if options.current is some(text) { parse_current(text, steps) } else { none }
   notation: report.Notation = if options.exact { :fractions } else { :percentages }
   Console.print(report.opening(council, rounds, tolerance, notation))
 
@@ -138,7 +150,7 @@ fn run(options: Options) uses Console {
 
   Console.print(report.closing(council, outcome))
   if steps is some(count) {
-    Console.print(report.adoption(council.adopted_plan(outcome, count, none), notation))
+    Console.print(report.adoption(council.adopted_plan(outcome, count, current), notation))
   }
 }
 

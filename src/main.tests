@@ -145,6 +145,75 @@ test "a plan is refused if there are no rounds" with scenarios {
   })
 }
 
+const kept: Str = embed "../test/plans/kept.out"
+const changed: Str = embed "../test/plans/changed.out"
+
+test "a current mix is kept one step from the plan, and changed at two" with scenarios {
+  with_tool(() => {
+    command = "{four_plans} stubborn:0,0,1 --plan 1%"
+    expect run_command("{command} --current 41%,22%,37%") == CommandResult { stdout: kept }
+    expect run_command("{command} --current 40%,22%,38%") == CommandResult { stdout: changed }
+  })
+}
+
+const one_silent = "55%,30%,15% silent:0,0,1 40%,45%,15% 45%,25%,30% 35%,35%,30%"
+const kept_not_in_steps: Str = embed "../test/plans/kept_not_in_steps.out"
+const rounded_change: Str = embed "../test/plans/rounded_change.out"
+
+test "a current mix needn't be in whole steps" with scenarios {
+  with_tool(() => {
+    expect run_command("{one_silent} --plan 5% --current 43%,33%,24%")
+      == CommandResult { stdout: kept_not_in_steps }
+    expect run_command("{one_silent} --plan 5% --current 1/3,1/3,1/3")
+      == CommandResult { stdout: rounded_change }
+  })
+}
+
+const exact_kept: Str = embed "../test/plans/exact_kept.out"
+const exact_change: Str = embed "../test/plans/exact_change.out"
+
+test "--exact applies to the current mix and the change" with scenarios {
+  with_tool(() => {
+    expect run_command("{one_silent} --exact --plan 1/20 --current 1/2,0.3,20%")
+      == CommandResult { stdout: exact_kept }
+
+    one_round = "{four_plans} stubborn:0,0,1 --network steady --tolerance 0.7"
+    expect run_command("{one_round} --exact --plan 5% --current 0,1/5,4/5")
+      == CommandResult { stdout: exact_change }
+  })
+}
+
+test "a current mix that isn't backed is changed, even by one step" with scenarios {
+  with_tool(() => {
+    // Only the liar wants any desalination.
+    camps = "1,0,0 1,0,0 0,1,0 0,1,0 stubborn:0,0,1 --network steady"
+    expect run_command("{camps} --plan 2% --current 49%,49%,2%").stdout
+      .contains("  change          (+1%, +1%, -2%)\n")
+
+    // This one is in the honest polygon, but the nodes can't know that.
+    expect run_command("{four_plans} stubborn:0,0,1 --plan 1% --current 43%,22%,35%").stdout
+      .contains("  change          (-1%, 0%, +1%)\n")
+  })
+}
+
+test "--current is refused without --plan, or unless it's a mix with no liar's word"
+    with scenarios {
+  with_tool(() => {
+    command = "{four_plans} stubborn:0,0,1"
+    expect run_command("{command} --current 40%,22%,38%") == refusal("--current needs --plan")
+    expect run_command("{command} --plan 1% --current 33%,33%,33%")
+      == refusal("--current: the shares add up to 99/100, not 1")
+    expect run_command("{command} --plan 1% --current 1,0")
+      == refusal("--current: expected three shares, as in 50%,30%,20%")
+    for text in ["stubborn:0,0,1", "-1,1,1", "1/0,0,0"] {
+      expect run_command("{command} --plan 1% --current {text}")
+        == refusal("--current: a share is a number from 0 to 1, written as in 1/4, 0.25 or 25%")
+    }
+
+    expect run_command("--help").stdout.contains("--current MIX")
+  })
+}
+
 test "a group that's too small is refused" with scenarios {
   with_tool(() => {
     expect run_command(four_plans) == refusal("allowing for 1 liar takes at least 5 nodes, not 4")
