@@ -1,6 +1,7 @@
 #!/usr/bin/env python3
 # Works out the plan and its blends from the rules in NOTES.md, and compares what the built program
 # prints. The liars are silent or stubborn, so that every record is known.
+import collections
 import itertools
 import math
 import os
@@ -52,6 +53,24 @@ def choose(area, aim, steps, hint):
     return min(in_steps(near, steps) or area, key=lambda mix: (gap(mix, aim), mix[2], mix[1]))
 
 
+def fate(current, choice, area, steps):
+    if gap(current, choice) > Fraction(1, steps):
+        return "too far"
+    return "kept" if intersect([current], area) else "not backed"
+
+
+def change(current, plan):
+    changes = [new - old for old, new in zip(current, plan)]
+    return shown(f"+{by}" if by > 0 else by for by in changes) if any(changes) else "none"
+
+
+def mixes_near(plan, steps):
+    """Each is up to a step and a half away, in half steps."""
+    moves = (move for move in itertools.product(range(-3, 4), repeat=3) if sum(move) == 0)
+    moved = (tuple(old + Fraction(by, 2 * steps) for old, by in zip(plan, move)) for move in moves)
+    return [mix for mix in moved if min(mix) >= 0]
+
+
 def weights(mixes, plan):
     if len(mixes) == 3:
         a, b, c = mixes
@@ -62,7 +81,7 @@ def weights(mixes, plan):
     return [1]
 
 
-def expected_rows(first, last, size, liars, steps, hint):
+def expected_rows(first, last, size, liars, steps, hint, current):
     missing = [node for node in range(1, size + 1) if node not in first]
     omissions = list(itertools.combinations(first, liars - len(missing)))
     area = hull(first.values())
@@ -76,7 +95,14 @@ def expected_rows(first, last, size, liars, steps, hint):
     if missing:
         yield "missing", numbered(missing)
     yield "backed area", " ".join(map(shown, area))
+    if current:
+        yield "current", shown(current)
+        outcome = fate(current, plan, area, steps)
+        fates[outcome] += 1
+        plan = current if outcome == "kept" else plan
     yield "adopt", shown(plan) + ("" if in_steps([plan], steps) else "  not in steps")
+    if current:
+        yield "change", change(current, plan)
     yield "off the aim by", str(gap(plan, aim))
 
     sets = [nodes for count in (1, 2, 3) for nodes in itertools.combinations(first, count)]
@@ -97,9 +123,6 @@ def check(rng, size, lies, whole, steps):
     command += [prefix + written(plan) for prefix, plan in zip(prefixes, plans)]
 
     title, opening, *rounds, closing = run(command).split("\n\n")
-    *before, printed = run([*command, "--plan", f"1/{steps}"]).split("\n\n")
-    assert before == [title, opening, closing.rstrip("\n")], command
-
     first = {at + 1: plan for at, plan in enumerate(plans) if prefixes[at] != "silent:"}
     last = dict(first)
     for text in rounds[:-1]:
@@ -107,13 +130,20 @@ def check(rng, size, lies, whole, steps):
             [(_, [mix])] = rows("new mix", paragraph)
             last.update((node, mix) for node in read_nodes(paragraph.splitlines()[0]))
 
-    # Python's fractions don't say how to round the percentages, so those are left out.
-    heading, *lines = printed.splitlines()
-    [adopted] = [line.split(" = ")[1] for line in lines if " = " in line]
-    lines = [line[:18] + adopted if " = " in line else line for line in lines]
-    expected = expected_rows(first, last.values(), size, len(lies), steps, *read_mixes(adopted))
-    assert heading == f"Plan in steps of {Fraction(1, steps)}"
-    assert lines == [f"  {label:15} {value}" for label, value in expected], (command, steps)
+    command += ["--plan", f"1/{steps}"]
+    [(_, [hint])] = rows("adopt.*=", run(command))
+    for current in [None, *current_rng.choices(mixes_near(hint, steps), k=3)]:
+        arguments = command + (["--current", written(current)] if current else [])
+        *before, printed = run(arguments).split("\n\n")
+        assert before == [title, opening, closing.rstrip("\n")], arguments
+
+        # Python's fractions don't say how to round the percentages, so those are left out.
+        heading, *lines = printed.splitlines()
+        [adopted] = [line.split(" = ")[1] for line in lines if " = " in line]
+        lines = [line[:18] + adopted if " = " in line else line for line in lines]
+        expected = expected_rows(first, last.values(), size, len(lies), steps, hint, current)
+        assert heading == f"Plan in steps of {Fraction(1, steps)}"
+        assert lines == [f"  {label:15} {value}" for label, value in expected], arguments
 
 
 def seconds(arguments):
@@ -122,12 +152,16 @@ def seconds(arguments):
     return time.monotonic() - start
 
 
+current_rng = random.Random(2)
+fates = collections.Counter()
+
 # Quarters often coincide or fall in line, and hundredths seldom do.
 rng = random.Random(1)
 for whole, steps, liars in itertools.product([4, 100, 10**30], [1, 4, 7, 100, 10_000], range(3)):
     lies = rng.choices(["silent:", "stubborn:", "stubborn:", ""], k=liars)
     check(rng, 4 * liars + rng.randint(1, 4), lies, whole, steps)
 check(rng, 13, ["stubborn:", "stubborn:", "silent:"], 100, 10_000)
+assert all(fates[outcome] >= 10 for outcome in ["kept", "too far", "not backed"]), fates
 
 # The finest step, in an area that spans nearly every row, with fractions of 100 digits.
 corners = [(1, 0, 0), (0, 1, 0), (0, 0, 1), (1, 1, 0), (0, 1, 1)]
