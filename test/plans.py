@@ -2,6 +2,7 @@
 # Works out the plan and its blends from the rules in NOTES.md, and compares what the built program
 # prints. The liars are silent or stubborn, so that every record is known.
 import collections
+import functools
 import itertools
 import math
 import os
@@ -41,6 +42,14 @@ def in_steps(area, steps):
     )
     mixes = (tuple(Fraction(n, steps) for n in (x, y, steps - x - y)) for x in xs for y in ys)
     return [mix for mix in mixes if intersect([mix], area)]
+
+
+@functools.cache
+def backed_area(proposals, omissions):
+    area = hull(mix for _, mix in proposals)
+    for omitted in omissions:
+        area = intersect(area, hull(mix for node, mix in proposals if node not in omitted))
+    return area
 
 
 def choose(area, aim, steps, hint):
@@ -83,10 +92,8 @@ def weights(mixes, plan):
 
 def expected_rows(first, last, size, liars, steps, hint, current):
     missing = [node for node in range(1, size + 1) if node not in first]
-    omissions = list(itertools.combinations(first, liars - len(missing)))
-    area = hull(first.values())
-    for omitted in omissions:
-        area = intersect(area, hull(mix for node, mix in first.items() if node not in omitted))
+    omissions = tuple(itertools.combinations(first, liars - len(missing)))
+    area = backed_area(tuple(first.items()), omissions)
     aim = [statistics.median(shares) for shares in zip(*last)]
     plan = choose(area, aim, steps, hint)
 
