@@ -160,7 +160,14 @@ pub fn Mix.compare(self, other: Mix, source: Source) -> Int {
 
 // Returns how much more this mix takes from the source than `current` does, which may be negative.
 pub fn Mix.change_from(self, current: Mix, source: Source) -> Fraction {
-  @share(source).sub(current.share(source))
+  claim current.takes(source).plus(result.value()).equals(@takes(source))
+
+  (share, earlier) = (@share(source), current.share(source))
+  change = share.sub(earlier)
+  proof minus_keeps_order(share.value(), earlier.value(), @takes(source), current.takes(source))
+  proof minus_keeps_order(@takes(source), current.takes(source), share.value(), earlier.value())
+  prove change.value().equals(@takes(source).minus(current.takes(source)))
+  change
 }
 
 // Gives each source the next one's share.

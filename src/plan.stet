@@ -6,8 +6,9 @@ import ./blend { Blend, backing }
 import ./fraction { Fraction }
 import ./grid { Steps }
 import ./group { NodeId }
-import ./mix { Mix, agree_within }
+import ./mix { Mix, Source }
 import ./polygon { Polygon }
+import ./ratio { Ratio, equals_keeps_order }
 import ./safe_area { Proposal, breaking, lies_among, safe_area }
 import ./vector { Limit }
 
@@ -38,6 +39,14 @@ pub data Plan {
   blends: List<Blend>,
 }
 
+spec fn are_within_step(a: Mix, b: Mix, steps: Steps) -> Bool {
+  step = Ratio { above: 1, below: steps }
+  every source: Source {
+    a.takes(source).minus(b.takes(source)).at_most(step)
+      and b.takes(source).minus(a.takes(source)).at_most(step)
+  }
+}
+
 // The first round says which mixes are backed, and the last says which of them to prefer.
 pub fn Plan.new(
   first: Record,
@@ -46,6 +55,7 @@ pub fn Plan.new(
   steps: Steps,
   current: Mix? = none,
 ) -> Plan {
+  claim result.current == current
   claim every blend in result.blends {
     blend.gives(result.mix) and blend.draws_on(result.proposals)
   }
@@ -70,29 +80,7 @@ pub fn Plan.new(
     }
   }
 
-  var proposals = List<Proposal>(), missing = List<NodeId>()
-  for author, accepted in first {
-    invariant every is_liar: List<Bool> {
-      if only_liars_are_missing(first, is_liar, liars) {
-        lies_among(proposals, is_liar) + missing.size == is_liar[..author].count(lies => lies)
-      }
-    }
-
-    invariant every is_liar: List<Bool> {
-      every limit: Limit {
-        if honest_entries_meet(first, is_liar, limit) {
-          breaking(proposals, limit) <= lies_among(proposals, is_liar)
-        }
-      }
-    }
-
-    if accepted is some(mix) {
-      proposals.push(Proposal { author, mix })
-    } else {
-      missing.push(author)
-    }
-  }
-
+  (proposals, missing) = roll_call(first)
   doubt = Size.of(liars - missing.size) else panic("only liars are missing")
   area = safe_area(proposals, doubt)
   aim = Aim.median_of(last.filter_map(accepted => accepted))
@@ -107,10 +95,96 @@ pub fn Plan.new(
   Plan { steps, proposals, missing, area, current, mix, gap: aim.gap(mix), blends }
 }
 
+// The plan is the current mix if that's backed and within one step of the usual plan, and otherwise
+// it's the usual plan. This is only here for its claim. A lemma would also have to prove that the
+// calls return.
+pub fn is_current_or_usual(
+  first: Record,
+  last: Record,
+  liars: Size,
+  steps: Steps,
+  current: Mix,
+) -> ProofOnly<Bool> {
+  claim result
+
+  usual = Plan(first, last, liars, steps)
+  plan = Plan(first, last, liars, steps, current)
+  is_backed = usual.area.contains(current)
+  proof_only(
+    if is_backed and are_within_step(current, usual.mix, steps) {
+      plan == Plan { ..usual, current, mix: current, gap: plan.gap, blends: plan.blends }
+    } else {
+      plan == Plan { ..usual, current }
+    }
+  )
+}
+
+// Returns the record's proposals, and the nodes that have none.
+fn roll_call(record: Record) -> (List<Proposal>, List<NodeId>) {
+  claim every proposal in result.0 { record.get(proposal.author) == some(some(proposal.mix)) }
+  claim every is_liar: List<Bool> {
+    if only_liars_are_missing(record, is_liar, record.size) {
+      lies_among(result.0, is_liar) + result.1.size == is_liar.count(lies => lies)
+    }
+  }
+
+  claim every is_liar: List<Bool> {
+    every limit: Limit {
+      if honest_entries_meet(record, is_liar, limit) {
+        breaking(result.0, limit) <= lies_among(result.0, is_liar)
+      }
+    }
+  }
+
+  var proposals = List<Proposal>(), missing = List<NodeId>()
+  for author, accepted in record {
+    invariant every is_liar: List<Bool> {
+      if only_liars_are_missing(record, is_liar, record.size) {
+        lies_among(proposals, is_liar) + missing.size == is_liar[..author].count(lies => lies)
+      }
+    }
+
+    invariant every is_liar: List<Bool> {
+      every limit: Limit {
+        if honest_entries_meet(record, is_liar, limit) {
+          breaking(proposals, limit) <= lies_among(proposals, is_liar)
+        }
+      }
+    }
+
+    if accepted is some(mix) {
+      proposals.push(Proposal { author, mix })
+    } else {
+      missing.push(author)
+    }
+  }
+
+  (proposals, missing)
+}
+
 // A change of one step isn't worth making. But however near it is, a mix outside the backed area
 // may be one that only a liar supports.
 fn is_kept(current: Mix, choice: Mix, area: Polygon, steps: Steps) -> Bool {
-  agree_within([current, choice], Fraction.of(1, steps)) and area.contains(current)
+  claim result == (are_within_step(current, choice, steps) and area.contains(current))
+
+  is_far = Source.all.any(source => {
+    rises_over_step(current, choice, source, steps)
+      or rises_over_step(choice, current, source, steps)
+  })
+
+  not is_far and area.contains(current)
+}
+
+fn rises_over_step(from: Mix, to: Mix, source: Source, steps: Steps) -> Bool {
+  claim result
+    == not to.takes(source).minus(from.takes(source)).at_most(Ratio { above: 1, below: steps })
+
+  (rise, step) = (to.change_from(from, source), Fraction.of(1, steps))
+  spec exact_rise = to.takes(source).minus(from.takes(source))
+  spec exact_step = Ratio { above: 1, below: steps }
+  prove rise.value().equals(exact_rise)
+  proof equals_keeps_order(rise.value(), step.value(), exact_rise, exact_step)
+  rise.exceeds(step)
 }
 
 pub fn Plan.is_in_steps(self) -> Bool { @mix.rounded(Integer.from_int(@steps)) == @mix }

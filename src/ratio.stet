@@ -27,6 +27,11 @@ pub proof fn chain(a: Ratio, b: Ratio, c: Ratio) {
   claim if a.at_most(b) and b.at_most(c) { a.at_most(c) }
 }
 
+pub proof fn equals_keeps_order(a: Ratio, b: Ratio, like_a: Ratio, like_b: Ratio) {
+  require a.equals(like_a), b.equals(like_b)
+  claim a.at_most(b) == like_a.at_most(like_b)
+}
+
 pub proof fn minus_keeps_order(a: Ratio, b: Ratio, larger: Ratio, smaller: Ratio) {
   require a.at_most(larger), smaller.at_most(b)
   claim a.minus(b).at_most(larger.minus(smaller))
