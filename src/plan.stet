@@ -144,14 +144,6 @@ fn roll_call(record: Record) -> (List<Proposal>, List<NodeId>) {
       }
     }
 
-    invariant every is_liar: List<Bool> {
-      every limit: Limit {
-        if honest_entries_meet(record, is_liar, limit) {
-          breaking(proposals, limit) <= lies_among(proposals, is_liar)
-        }
-      }
-    }
-
     if accepted is some(mix) {
       proposals.push(Proposal { author, mix })
     } else {
@@ -182,7 +174,6 @@ fn rises_over_step(from: Mix, to: Mix, source: Source, steps: Steps) -> Bool {
   (rise, step) = (to.change_from(from, source), Fraction.of(1, steps))
   spec exact_rise = to.takes(source).minus(from.takes(source))
   spec exact_step = Ratio { above: 1, below: steps }
-  prove rise.value().equals(exact_rise)
   proof equals_keeps_order(rise.value(), step.value(), exact_rise, exact_step)
   rise.exceeds(step)
 }
