@@ -36,6 +36,7 @@ all five proposals, and draw these polygons, each given by its corners:
 | `--seed N` | 1 | Decides the delays and the forgeries. |
 | `--exact` | | Prints the polygons in fractions. The final mixes always have them. |
 | `--plan STEP` | | Prints one plan to adopt, and not the rounds. STEP is 1/K for a whole K from 1 to 10,000, as in `5%`. |
+| `--current MIX` | | The mix in force, which is kept if it's backed and within one step of the plan. It needs `--plan`. |
 
 A refused command exits with 2, one that can't write its output with 101, and one whose pipe was
 closed with 141. There's a polygon for every set of possible liars, so the work grows steeply:
@@ -78,6 +79,26 @@ node can't. So the plan relies on a deadline by which every honest message has c
 
 A plan needs at least one round, so it's refused with `--tolerance 1`. NOTES.md has the exact rules.
 
+## Keeping the mix in force
+Changing the supply isn't worth it for one step. `--current` gives the mix in force, which is written
+like a proposal and needn't be in whole steps. The nodes work out the plan as above, and then keep
+the current mix instead if the two differ by at most one step in every share. Adding
+`--plan 1% --current 41%,22%,37%` to the first command gives:
+
+    current         (41%, 22%, 37%)
+    adopt           (41%, 22%, 37%) = (41/100, 11/50, 37/100)
+    change          none
+
+The gap from the aim and the blends are then the current mix's own. `--current 40%,22%,38%` is two
+steps away, so it gives the usual plan, and the change in each source:
+
+    current         (40%, 22%, 38%)
+    adopt           (42%, 22%, 36%) = (21/50, 11/50, 9/25)
+    change          (+2%, 0%, -2%)
+
+**A current mix outside the backed area is never kept,** however near it is, since it may be one that
+only a liar supports. So `--current 43%,22%,35%` gets a change of `(-1%, 0%, +1%)`.
+
 ## What's proved, and what's tested
 **Proved,** for groups of any size, on every network and seed, and for every run that returns:
 - A mix's three shares are exact fractions, never negative, that add up to one.
@@ -101,6 +122,10 @@ A plan needs at least one round, so it's refused with `--tolerance 1`. NOTES.md 
 - Every blend has one to three of round 1's proposals, with weights above zero that add up to one and
   give exactly the plan. At least one has only honest nodes' starting proposals, which rests on the
   check below that every omitted set got a blend.
+- Those three hold with a current mix too. It's kept exactly when it's within one step of the usual
+  plan in every share, and is found to be in the backed area. Otherwise the plan, its gap and its
+  blends are the ones without `--current`. That no mix in the area is overlooked is only tested.
+- In each source, the current share plus the exact change is the plan's share.
 
 Most of these are claims on `Council.run` and `Council.adopted_plan` in src/simulation.stet, in the
 terms of src/agreement.stet. Their arguments allow for any order of delivery and anything that a
@@ -129,7 +154,8 @@ values that are handed over to be printed.
   out every polygon in some runs with up to three liars, by its own geometry.
 - The plan is the nearest to the aim, ties go the right way, and the blends are the first in order.
   Those are compared with trying every mix in steps and every set of nodes. test/plans.py works out
-  the printed plan by its own geometry, and checks that the finest step adds under a second.
+  the printed plan and change by its own geometry, with and without a current mix, and checks that
+  the finest step adds under a second.
 - Each kind of liar and of network does what it's said to.
 - The same command prints the same run. The compiler also keeps the clock, files and unseeded random
   numbers out of a run.
