@@ -100,12 +100,14 @@ steps away, so it gives the usual plan, and the change in each source:
 only a liar supports. So `--current 43%,22%,35%` gets a change of `(-1%, 0%, +1%)`.
 
 ## What's proved, and what's tested
-**Proved,** for groups of any size, on every network and seed, and for every run that returns:
+**Proved,** for groups of any size, on every network and seed, and for every run that ends without a
+panic. N is the stated number of liars.
+
+*The rounds*
 - A mix's three shares are exact fractions, never negative, that add up to one.
 - An honest node's mix, after each round and at the end, lies within the polygon of the honest
   starting proposals.
-- A group is refused exactly when it has fewer than 4N + 1 nodes for N stated liars, or more than N
-  real ones.
+- A group is refused exactly when it has fewer than 4N + 1 nodes, or more than N real liars.
 - By the time that the network is quiet, every honest node has finished, even if the liars said
   nothing.
 - By then, the honest nodes have all accepted the same mix from a liar in a round, or all none. From
@@ -116,22 +118,27 @@ only a liar supports. So `--current 43%,22%,35%` gets a change of `(-1%, 0%, +1%
 - **If** any two honest nodes' common areas overlap in each round, then after r rounds their mixes
   differ by at most (7/10)^r in any share, and the final mixes are within the tolerance. That they
   overlap is only tested.
-- Every honest node arrives at the very same plan and blends, so the simulator only asks one.
-- The plan lies within the polygon of the honest starting proposals. That rests on the check below
-  that it's in the backed area.
-- Every blend has one to three of round 1's proposals, with weights above zero that add up to one and
-  give exactly the plan. At least one has only honest nodes' starting proposals, which rests on the
-  check below that every omitted set got a blend.
-- Those three hold with a current mix too. It's kept exactly when it's within one step of the usual
-  plan in every share, and is found to be in the backed area. Otherwise the plan, its gap and its
-  blends are the ones without `--current`. That no mix in the area is overlooked is only tested.
-- In each source, the current share plus the exact change is the plan's share.
 
-Most of these are claims on `Council.run` and `Council.adopted_plan` in src/simulation.stet, in the
-terms of src/agreement.stet. Their arguments allow for any order of delivery and anything that a
-liar could send, so long as the network names each message's true sender and loses nothing between
-honest nodes. They start from the proposals and the tolerance as they were read, and stop at the
-values that are handed over to be printed.
+*The plan,* with or without a current mix, so long as the nodes wait until the network is quiet
+- Every honest node arrives at the very same plan and blends.
+- The plan lies within the polygon of the honest starting proposals. Part of that is checked on every
+  run: that a plan in steps is in the backed area.
+- Every blend gives exactly the plan, from one to three of round 1's proposals, with weights above
+  zero that add up to one.
+- At least one blend uses honest starting proposals alone. Part of that is checked on every run: that
+  each set of possible liars got a blend without them.
+
+*The current mix*
+- The rule for keeping it never keeps a mix that's more than one step from the usual plan, or outside
+  the backed area. It keeps any nearer one that it finds to be inside, though that it finds them all
+  is only tested. When it doesn't keep the mix, the plan, its gap and its blends are the usual ones.
+- The subtraction behind the `change` row is exact.
+
+The proofs allow for any order of delivery and anything that a liar could send, so long as the network
+names each message's true sender and loses nothing between honest nodes. They don't cover reading the
+command line, passing `--plan` and `--current` on to the rules, or printing. So it's only tested that
+the printed change leads from the current mix to the plan. Most of the claims are in
+src/simulation.stet and src/plan.stet.
 
 **Checked on every run,** with a panic (exit code 101) if it fails:
 - The final mixes are within the tolerance. The check is proved to cover every pair of honest nodes
@@ -139,7 +146,7 @@ values that are handed over to be printed.
 - Shortening changes no share by more than a billionth in round 1, and half as much in each round
   after. The proof that the nodes converge allows for that.
 - A node has heard more than 3N proposals when it moves, and their common area isn't empty.
-- A plan in steps is in the backed area, and every omitted set got a blend.
+- A plan in steps is in the backed area, and each set of possible liars got a blend without them.
 - No mix is built from a negative part or from nothing, and reducing a fraction leaves no remainder.
 
 **Only tested:**
@@ -147,15 +154,14 @@ values that are handed over to be printed.
 - The fractions stay short. In runs from whole percentages, they reach about 20 digits, and one more
   for every two rounds or so. Long proposals can give longer ones, since a node that has only held
   one mix has no room to shorten the next.
-- Two honest nodes' common areas overlap. That follows from Helly's theorem if the polygons and the
-  common area are no smaller than they should be, so they're compared with a plain model on generated
-  points.
+- The common areas and the backed area are no smaller than they should be. They're compared with a
+  plain model on generated points. By Helly's theorem, two honest nodes' common areas then overlap.
 - The command line is read correctly, and the text shows what the nodes did. test/polygons.py works
   out every polygon in some runs with up to three liars, by its own geometry.
-- The plan is the nearest to the aim, ties go the right way, and the blends are the first in order.
-  Those are compared with trying every mix in steps and every set of nodes. test/plans.py works out
-  the printed plan and change by its own geometry, with and without a current mix, and checks that
-  the finest step adds under a second.
+- The usual plan is in whole steps if it can be, and is the nearest to the aim. Ties go the right way,
+  and the blends are the first in order. Those are compared with trying every mix in steps and every
+  set of nodes. test/plans.py works out the printed plan, gap and change by its own geometry, with and
+  without a current mix, and checks that the finest step adds under a second.
 - Each kind of liar and of network does what it's said to.
 - The same command prints the same run. The compiler also keeps the clock, files and unseeded random
   numbers out of a run.
