@@ -48,3 +48,55 @@ Each of these follows the rules in NOTES.md, but could hurt a council.
    is taken for the liar, so the real one is trusted. The simulator always waits, so this was tried
    by calling `Plan.new` with the record `1,0,0 1,0,0 0,1,0 (late) 0,0,1` and steps of 2%. It kept a
    current mix of `49%,49%,2%`, whose desalination only the liar wants.
+
+## 2027-01-09, second review (236d791)
+**No bug found.** This one looked at the printed rounds, plans of several rounds and the order of the
+blends, which the first didn't check.
+
+### What was tried
+- 11,900 random councils with up to two liars, against a new model in Python that finds an area by
+  half-planes and not by omitting nodes. It checked every row of every round, the rounding and the
+  shortening (1,567 runs had some). It also checked the plan against every mix in steps of 2% or
+  coarser, its gap, which blends are printed and in what order, and a current mix. Proposals included
+  slivers, clusters 10^-40 wide, and mixes right beside an edge or a corner.
+- 8,700 more such councils, with up to three liars and tolerances down to 10^-60, looking for panics
+  and slow runs. The slowest took 8 s. Where digits were counted, they didn't compound.
+- 33,000 short strings of digits, signs, points and the like as a share, against a grammar. Also
+  repeated options, extreme seeds and `--liars`, bytes that aren't UTF-8, and a closed output.
+- 1,200 councils run twice for the same text, and then with their own plan as `--current`, which was
+  always kept.
+- Groups of 13 to 80, in a ring or nearly in line, with and without `--plan 1/10000`. Memory stayed
+  within 170 MB. The slowest, 21 nodes with 5 liars and 16-digit proposals, took 74 s and printed 351 MB.
+
+### For the owner to decide
+None of these breaks a stated rule. The first review's four questions are still open.
+
+1. **The same proposals can give a very different plan, with no liar.** Their order and the messages'
+   timing move the aim, and `--current` only absorbs one step of that.
+   `39%,26%,35% 54%,32%,14% 37%,27%,36% 53%,31%,16% 37%,33%,30% 36%,28%,36% --plan 2% --current 46%,30%,24%`
+   gives `change none`. With the proposals in reverse order, it gives `(-6%, -2%, +8%)`. The table has
+   300 honest councils of each size, with proposals up to 10 points from a base in reservoirs and
+   groundwater. Each was run with `--plan 2%`, and then again with that plan as `--current`.
+
+   | Nodes | Changed by reversing the order | Changed by `--seed 2` | Largest change in a share |
+   |-|-|-|-|
+   | 5 | 56 | 77 | 19 points |
+   | 6 | 36 | 44 | 10 points |
+   | 7 | 21 | 25 | 6 points |
+   | 9 | 5 | 6 | 4 points |
+
+   So a council may reset its pumps though nobody changed their mind, and whoever runs the command can
+   shop for a plan. Should the README warn of that, or the plan follow from round 1's record alone?
+2. **Five honest nodes often get no plan in round numbers.** That was 82 of the 300 councils above,
+   against 11 with six nodes and 1 with seven. The plan is then a corner, which can be far from where
+   they agreed. `41%,24%,35% 48%,40%,12% 53%,37%,10% 41%,23%,36% 54%,30%,16% --plan 2%` agrees on about
+   `(48%, 31%, 21%)`, but adopts `(869/1700, 71/204, 359/2550)`, with 14% desalination. In reverse
+   order it adopts a corner with 33%. Should a plan that can't be in steps be the mix nearest the aim?
+3. **One liar and one dissenter weigh as much as all the rest.** Eighteen nodes at `60%,30%,10%`, with
+   `10%,10%,80% stubborn:10%,10%,80% --plan 1%`, adopt `(35%, 20%, 45%)`. That follows from moving to
+   the middle of the common area, but a council may expect numbers to count.
+4. **With one liar among nine nodes or more, `two-faced:` has no say.** Its proposal was never heard in
+   any round of 300 such runs, since its two stories always split the echoes. So those runs don't try
+   the rules against a two-faced liar whose mix gets in.
+5. **A repeated option silently takes its last value.** `--current 41%,22%,37% --current 1,0,0` works
+   out the change from `1,0,0`. The `current` row does show which was used.
