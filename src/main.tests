@@ -71,6 +71,42 @@ test "an area with no mix in steps gives a corner" with scenarios {
   })
 }
 
+const far_camps = "90%,5%,5% 90%,5%,5% 90%,5%,5% 11%,47%,42% 11%,47%,42% 11%,47%,42%"
+const thin_area: Str = embed "../test/plans/thin_area.out"
+const far_current: Str = embed "../test/plans/far_current.out"
+
+test "two camps adopt the mix where they met, though only their own are in steps" with scenarios {
+  with_tool(() => {
+    expect run_command("{far_camps} --plan 1%") == CommandResult { stdout: thin_area }
+    expect run_command("{far_camps} --plan 1% --current 90%,5%,5%")
+      == CommandResult { stdout: far_current }
+  })
+}
+
+const agreed_mix: Str = embed "../test/plans/agreed_mix.out"
+
+test "a sliver with no mix in steps gives the mix that was agreed on" with scenarios {
+  with_tool(() => {
+    expect run_command("41%,24%,35% 48%,40%,12% 53%,37%,10% 41%,23%,36% 54%,30%,16% --plan 2%")
+      == CommandResult { stdout: agreed_mix }
+  })
+}
+
+const in_steps_nearby: Str = embed "../test/plans/in_steps_nearby.out"
+const nearest_on_edge: Str = embed "../test/plans/nearest_on_edge.out"
+
+test "a mix in steps is adopted unless it's over two steps worse than the nearest" with scenarios {
+  with_tool(() => {
+    near = "70%,20%,10% 70%,20%,10% 45%,30%,25% 55%,25%,20% 50%,30%,20%"
+    expect run_command("{near} --tolerance 0.7 --plan 2%")
+      == CommandResult { stdout: in_steps_nearby }
+
+    far = "48%,19%,33% 57%,38%,5% 40%,26%,34% 34%,36%,30% 54%,36%,10%"
+    expect run_command("{far} --tolerance 0.7 --plan 1%")
+      == CommandResult { stdout: nearest_on_edge }
+  })
+}
+
 const silent_liar: Str = embed "../test/plans/silent_liar.out"
 
 test "a silent liar is listed as missing, and --exact applies to the plan" with scenarios {
