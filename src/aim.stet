@@ -3,12 +3,33 @@
 import big { Integer }
 import ./fraction { Fraction }
 import ./grid { Row, Steps, quotient, rows_in }
-import ./mix { Mix, Source, all_meet, over_one_denominator }
+import ./mix { Mix, Source, all_meet, over_one_denominator, part_of }
 import ./polygon { Polygon }
+import ./ratio { Ratio }
 import ./vector { Limit, Vector }
 
 // Each share is its part over `whole`, so that gaps can be compared without reducing a fraction.
 pub type Aim { parts: Vector, whole: Integer }
+  claim @whole.value() > 0
+
+// The mix differs from the aim by at most `gap` in every share.
+spec fn Aim.is_within(self, mix: Mix, gap: Ratio) -> Bool {
+  every source: Source {
+    wanted = Ratio { above: part_of(@parts, source), below: @whole.value() }
+    mix.takes(source).minus(wanted).at_most(gap) and wanted.minus(mix.takes(source)).at_most(gap)
+  }
+}
+
+// The mix's gap is at most two steps more than that of any mix in the area.
+pub spec fn Aim.is_nearly_best(self, mix: Mix, area: Polygon, steps: Steps) -> Bool {
+  every other: Mix {
+    every gap: Ratio {
+      if area.holds(other) and @is_within(other, gap) {
+        @is_within(mix, gap.plus(Ratio { above: 2, below: steps }))
+      }
+    }
+  }
+}
 
 pub fn Aim.median_of(mixes: [Mix]) -> Aim {
   require mixes.size > 0
@@ -49,6 +70,8 @@ pub fn Aim.choose(self, area: Polygon, steps: Steps) -> Mix {
   claim every limit: Limit {
     if all_meet(area.corners, limit) { result.meets(limit) }
   }
+
+  claim @is_nearly_best(result, area, steps)
 
   rows = rows_in(area, steps)
   if rows.is_empty() { return @nearest(area.corners) }

@@ -80,10 +80,13 @@ pub fn Plan.new(
     }
   }
 
+  // No backed mix is more than two steps nearer the aim, unless a current mix was given.
+  claim if current is none { aim_of(last).is_nearly_best(result.mix, result.area, steps) }
+
   (proposals, missing) = roll_call(first)
   doubt = Size.of(liars - missing.size) else panic("only liars are missing")
   area = safe_area(proposals, doubt)
-  aim = Aim.median_of(last.filter_map(accepted => accepted))
+  aim = aim_of(last)
   choice = aim.choose(area, steps)
   mix = if current is some(in_force) and is_kept(in_force, choice, area, steps) {
     in_force
@@ -118,6 +121,8 @@ pub fn is_current_or_usual(
     }
   )
 }
+
+fn aim_of(last: Record) -> Aim { Aim.median_of(last.filter_map(accepted => accepted)) }
 
 // Returns the record's proposals, and the nodes that have none.
 fn roll_call(record: Record) -> (List<Proposal>, List<NodeId>) {

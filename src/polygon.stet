@@ -7,6 +7,13 @@ import ./vector { Limit, Vector, cramers_rule, determinant, turn }
 // lowest of the leftmost, and no three are in line, so `==` compares shapes.
 pub type Polygon { pub readonly corners: List<Mix> } where corners.size > 0
 
+// The mix is inside or on the edge: no straight line parts it from the corners.
+pub spec fn Polygon.holds(self, mix: Mix) -> Bool {
+  every limit: Limit {
+    if all_meet(@corners, limit) { mix.meets(limit) }
+  }
+}
+
 // Returns the smallest polygon that holds all the mixes, by Andrew's monotone chain.
 pub fn Polygon.around(mixes: [Mix]) -> Polygon {
   require mixes.size > 0
