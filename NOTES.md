@@ -26,6 +26,8 @@ council can therefore still be given a change of one step or less, and no row sa
     proposals alone.
 12. The plan is either the current mix, or the one that's adopted without `--current`.
 13. The current mix plus the exact change is the plan.
+14. Without `--current`, the plan's gap from the aim is at most two steps more than that of any
+    backed mix.
 
 ## Other rules that a user would notice
 - Shares that don't add up to exactly one are refused, never rescaled: write `1/3`, not `33%`.
@@ -52,9 +54,11 @@ council can therefore still be given a change of one step or less, and no row sa
 - The plan's aim is each source's median share in the last round's record, or midway between the
   middle two. That record has the mixes that went into the round, and not the final ones. A known
   liar's counts too, if it was accepted. The aim needn't add up to one.
-- The nodes first choose the mix of the backed area, in whole steps, whose largest gap from the aim
-  is least. Ties go to less desalination, then less groundwater. If the area has no mix in steps, they
-  choose among its corners in the same way.
+- A mix's gap is the most that it differs from the aim in any share. The nearest mix is the one with
+  the least gap in the whole backed area. Ties go to less desalination, then less groundwater.
+- The nodes first choose the backed mix in whole steps that has the least gap, with the same ties. If
+  there's none, or its gap is over two steps more than the nearest mix's, they choose the nearest
+  mix, exactly.
 - That choice is the plan, unless the current mix is in the backed area and differs from the choice by
   at most one step in every share. Then the current mix is the plan, with its own gap and blends. Any
   plan that isn't in whole steps is marked `not in steps`.

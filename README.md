@@ -69,8 +69,10 @@ The final mixes differ a little, and rounding one by hand can leave the honest p
 - The *backed area* is what round 1's proposals support, whoever lied. A node whose proposal was
   never accepted is a known liar, and is listed as `missing` (src/plan.stet).
 - The plan is that area's mix in whole steps that's nearest the *aim*, which is each source's median
-  share in the last round's proposals. If the area has no such mix, the plan is its nearest corner,
-  marked `not in steps` (src/aim.stet).
+  share in the last round's proposals. A mix's *gap* is the most that it's off the aim in any share.
+- A thin area may have no mix in steps, or only ones whose gap is over two steps more than that of
+  its nearest mix of all. Then the plan is that nearest mix, exactly, marked `not in steps`
+  (src/aim.stet).
 - Each *blend* of starting proposals gives exactly the plan. Whoever lied, at least one of them uses
   honest proposals alone (src/blend.stet).
 

@@ -56,7 +56,7 @@ pub fn Aim.gap(self, mix: Mix) -> Fraction {
 
 // This is the gap, times the aim's `whole` and the sum of the parts.
 fn Aim.scaled_gap(self, parts: Vector) -> Integer {
-  gaps = parts.scale(@whole).add(@parts.scale(parts.sum().neg()))
+  gaps = @offsets(parts)
   var largest = gaps.x.abs()
   for gap in [gaps.y.abs(), gaps.z.abs()] {
     if gap.compare(largest) > 0 { largest = gap }
@@ -65,7 +65,13 @@ fn Aim.scaled_gap(self, parts: Vector) -> Integer {
   largest
 }
 
-// Returns the nearest mix in steps that the area holds, or if there's none, its nearest corner.
+// How far each share is above the aim, scaled in the same way.
+fn Aim.offsets(self, parts: Vector) -> Vector {
+  parts.scale(@whole).add(@parts.scale(parts.sum().neg()))
+}
+
+// Returns the area's nearest mix in steps, if its gap is within two steps of the least. Otherwise
+// it returns the nearest mix of all, since a thin area's few mixes in steps can all be far off.
 pub fn Aim.choose(self, area: Polygon, steps: Steps) -> Mix {
   claim every limit: Limit {
     if all_meet(area.corners, limit) { result.meets(limit) }
@@ -73,8 +79,73 @@ pub fn Aim.choose(self, area: Polygon, steps: Steps) -> Mix {
 
   claim @is_nearly_best(result, area, steps)
 
+  least = @least_gap(area)
+  if @nearest_in_steps(area, steps) is some(mix)
+      and not @gap(mix).exceeds(least.add(Fraction.of(2, steps))) {
+    return mix
+  }
+
+  @nearest(@part_within(area, least).corners)
+}
+
+// Returns the least gap of any mix in the area. Each set of weights gives a floor under the gaps,
+// and by the duality of linear programs, the highest of these floors is reached.
+fn Aim.least_gap(self, area: Polygon) -> Fraction {
+  // What keeps the gap from being less is one share, or shares that have to add up to one, or a
+  // side of the area with two of the shares.
+  var tried = directions() + [Vector.of(1, 1, 1), Vector.of(-1, -1, -1)]
+  for side in area.sides() {
+    for part in [side.x, side.y, side.z] { tried.push(side.add(Vector.filled(part.neg()))) }
+  }
+
+  var highest = Fraction.of(0, 1)
+  for weights in tried {
+    if weights.length().is_zero() { continue }
+    floor = @floor(area, weights)
+    if floor.exceeds(highest) { highest = floor }
+  }
+
+  highest
+}
+
+// More and less of each source.
+fn directions() -> List<Vector> {
+  [
+    Vector.of(1, 0, 0),
+    Vector.of(-1, 0, 0),
+    Vector.of(0, 1, 0),
+    Vector.of(0, -1, 0),
+    Vector.of(0, 0, 1),
+    Vector.of(0, 0, -1),
+  ]
+}
+
+// No mix in the area has a smaller gap than this. A weighted mean of a mix's offsets is never more
+// than its gap, and is least at a corner.
+fn Aim.floor(self, area: Polygon, weights: Vector) -> Fraction {
+  parts = area.lowest_corner(weights).parts
+  Fraction(weights.dot(@offsets(parts)), weights.length().mul(@whole).mul(parts.sum()))
+}
+
+// Returns the part of the area whose mixes have at most that gap. There has to be some.
+fn Aim.part_within(self, area: Polygon, gap: Fraction) -> Polygon {
+  var part = copy area
+  for direction in directions() {
+    part = part.clip(@fence(direction, gap)) else panic("a mix of the area has the least gap")
+  }
+
+  part
+}
+
+// Returns the line on which a mix is `gap` past the aim in that direction.
+fn Aim.fence(self, direction: Vector, gap: Fraction) -> Vector {
+  reach = direction.dot(@parts).mul(gap.denominator).add(gap.numerator.mul(@whole))
+  Vector.filled(reach).add(direction.scale(@whole.mul(gap.denominator).neg()))
+}
+
+fn Aim.nearest_in_steps(self, area: Polygon, steps: Steps) -> Mix? {
   rows = rows_in(area, steps)
-  if rows.is_empty() { return @nearest(area.corners) }
+  if rows.is_empty() { return none }
 
   mix = @nearest(rows.map(row => @nearest_in(row)))
   if not area.contains(mix) { panic("the rows are within the area") }

@@ -62,12 +62,12 @@ test "a plan follows the final mixes, in place of the rounds" with scenarios {
   })
 }
 
-const corner: Str = embed "../test/plans/corner.out"
+const none_in_steps: Str = embed "../test/plans/none_in_steps.out"
 
-test "an area with no mix in steps gives a corner" with scenarios {
+test "an area with no mix in steps gives its nearest mix" with scenarios {
   with_tool(() => {
     expect run_command("{four_plans} stubborn:0,0,1 --tolerance 0.7 --network steady --plan 25%")
-      == CommandResult { stdout: corner }
+      == CommandResult { stdout: none_in_steps }
   })
 }
 

@@ -70,7 +70,7 @@ test "a current mix is kept on the backed area's edge, but not just past it" {
   expect plan_in_square(aim, Mix.of(501, 200, 299)).mix == aim
 }
 
-test "a current mix is preferred to a corner too" {
+test "a current mix is preferred to a choice that's not in steps too" {
   (corner, other) = (Mix.of(5, 3, 2), Mix.of(2, 6, 2))
   expect Plan([corner, other], [corner, corner], 0, 4).mix == corner
   expect Plan([corner, other], [corner, corner], 0, 4, Mix.of(3, 5, 2)).mix == Mix.of(3, 5, 2)

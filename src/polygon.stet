@@ -109,20 +109,35 @@ pub fn Polygon.intersect(take self, other: Polygon) -> Polygon? {
 
   if @corners.all(corner => other.contains(corner)) { return self }
 
-  candidates = @corners + other.corners + @crossings(other)
+  candidates = @corners + other.corners + other.sides().flat_map(side => @crossings(side))
   common = candidates.filter(mix => @contains(mix) and other.contains(mix))
   if common.is_empty() { none } else { Polygon.around(common) }
 }
 
-fn Polygon.crossings(self, other: Polygon) -> List<Mix> {
+// Returns the part of the polygon whose dot product with the line isn't negative, if there's any.
+pub fn Polygon.clip(self, line: Vector) -> Polygon? {
+  kept = @corners.filter(corner => line.dot(corner.parts).sign() >= 0) + @crossings(line)
+  if kept.is_empty() { none } else { Polygon.around(kept) }
+}
+
+fn Polygon.crossings(self, line: Vector) -> List<Mix> {
   var found = List<Mix>()
-  for line in other.sides() {
-    for own, corner in @corners {
-      if crossing(corner.parts, @corner_after(own).parts, line) is some(mix) { found.push(mix) }
-    }
+  for at, corner in @corners {
+    if crossing(corner.parts, @corner_after(at).parts, line) is some(mix) { found.push(mix) }
   }
 
   found
+}
+
+// Returns a corner whose shares, with those weights, add up to the least.
+pub fn Polygon.lowest_corner(self, weights: Vector) -> Mix {
+  var lowest = @corners[0]
+  for corner in @corners {
+    here = weights.dot(corner.parts).mul(lowest.parts.sum())
+    if here.compare(weights.dot(lowest.parts).mul(corner.parts.sum())) < 0 { lowest = corner }
+  }
+
+  lowest
 }
 
 // Returns the line along each side. Its dot product with a mix in the polygon is never negative.

@@ -35,6 +35,16 @@ test "a polygon holds just the points that no line parts from its mixes" (
   }
 }
 
+test "clipping keeps just the points on the line or within it" (spots: [Spot; 4], ends: [Spot; 2]) {
+  polygon = Polygon.around(mixes_at(spots[..each(1..=4)]))
+  line = ends[0].mix().parts.cross(ends[1].mix().parts)
+  clipped = polygon.clip(line)
+  for mix in mixes_at(all_spots()) {
+    is_held = clipped is some(part) and part.contains(mix)
+    expect is_held == (polygon.contains(mix) and line.dot(mix.parts).sign() >= 0)
+  }
+}
+
 fn common_corners(a: [Mix], b: [Mix]) -> List<Mix>? {
   Polygon.around(a).intersect(Polygon.around(b)).map(common => common.corners)
 }

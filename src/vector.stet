@@ -7,6 +7,8 @@ pub fn Vector.of(x: Int, y: Int, z: Int) -> Vector {
   Vector { x: Integer.from_int(x), y: Integer.from_int(y), z: Integer.from_int(z) }
 }
 
+pub fn Vector.filled(part: Integer) -> Vector { Vector { x: part, y: part, z: part } }
+
 pub spec fn Vector.total(self) -> Int { @x.value() + @y.value() + @z.value() }
 
 pub fn Vector.sum(self) -> Integer {
@@ -14,6 +16,9 @@ pub fn Vector.sum(self) -> Integer {
 
   @x.add(@y).add(@z)
 }
+
+// Adds up the parts without their signs.
+pub fn Vector.length(self) -> Integer { @x.abs().add(@y.abs()).add(@z.abs()) }
 
 pub fn Vector.add(self, other: Vector) -> Vector {
   Vector { x: @x.add(other.x), y: @y.add(other.y), z: @z.add(other.z) }

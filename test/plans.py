@@ -52,14 +52,34 @@ def backed_area(proposals, omissions):
     return area
 
 
-def choose(area, aim, steps, hint):
-    """A hint that's in the area and in steps only saves trying the mixes that it beats."""
-    near = area
-    if in_steps([hint], steps) and intersect([hint], area):
-        for at, wanted in enumerate(aim):
-            near = clip(near, lambda point: gap(hint, aim) + (point[at] - wanted))
-            near = clip(near, lambda point: gap(hint, aim) - (point[at] - wanted))
-    return min(in_steps(near, steps) or area, key=lambda mix: (gap(mix, aim), mix[2], mix[1]))
+def best(mixes, aim):
+    return min(mixes, key=lambda mix: (gap(mix, aim), mix[2], mix[1]))
+
+
+def nearest(area, aim):
+    """Where one miss is the largest, the gap is linear, so it's least at a corner of that part."""
+    def miss(point, at, sign):
+        return sign * (point[at] - aim[at])
+
+    ways = list(itertools.product(range(3), [1, -1]))
+    corners = []
+    for way in ways:
+        part = area
+        for other in ways:
+            part = clip(part, lambda point: miss(point, *way) - miss(point, *other))
+        corners += part
+    return best(corners, aim)
+
+
+@functools.cache
+def choose(area, aim, steps):
+    exact = nearest(list(area), aim)
+    allowed = gap(exact, aim) + Fraction(2, steps)
+    near = list(area)
+    for at, wanted in enumerate(aim):
+        near = clip(near, lambda point: allowed + (point[at] - wanted))
+        near = clip(near, lambda point: allowed - (point[at] - wanted))
+    return best(in_steps(near, steps) or [exact], aim)
 
 
 def fate(current, choice, area, steps):
@@ -90,12 +110,12 @@ def weights(mixes, plan):
     return [1]
 
 
-def expected_rows(first, last, size, liars, steps, hint, current):
+def expected_rows(first, last, size, liars, steps, current):
     missing = [node for node in range(1, size + 1) if node not in first]
     omissions = tuple(itertools.combinations(first, liars - len(missing)))
     area = backed_area(tuple(first.items()), omissions)
-    aim = [statistics.median(shares) for shares in zip(*last)]
-    plan = choose(area, aim, steps, hint)
+    aim = tuple(statistics.median(shares) for shares in zip(*last))
+    plan = choose(tuple(area), aim, steps)
 
     for mix in dict.fromkeys(first.values()):
         yield f"from {numbered(node for node in first if first[node] == mix)}", shown(mix)
@@ -138,8 +158,8 @@ def check(rng, size, lies, whole, steps):
             last.update((node, mix) for node in read_nodes(paragraph.splitlines()[0]))
 
     command += ["--plan", f"1/{steps}"]
-    [(_, [hint])] = rows("adopt.*=", run(command))
-    for current in [None, *current_rng.choices(mixes_near(hint, steps), k=3)]:
+    [(_, [usual])] = rows("adopt.*=", run(command))
+    for current in [None, *current_rng.choices(mixes_near(usual, steps), k=3)]:
         arguments = command + (["--current", written(current)] if current else [])
         *before, printed = run(arguments).split("\n\n")
         assert before == [title, opening, closing.rstrip("\n")], arguments
@@ -148,7 +168,7 @@ def check(rng, size, lies, whole, steps):
         heading, *lines = printed.splitlines()
         [adopted] = [line.split(" = ")[1] for line in lines if " = " in line]
         lines = [line[:18] + adopted if " = " in line else line for line in lines]
-        expected = expected_rows(first, last.values(), size, len(lies), steps, hint, current)
+        expected = expected_rows(first, last.values(), size, len(lies), steps, current)
         assert heading == f"Plan in steps of {Fraction(1, steps)}"
         assert lines == [f"  {label:15} {value}" for label, value in expected], arguments
 

@@ -25,7 +25,8 @@ Plan in steps of 1/4
   from 4          (50%, 10%, 40%)
   from 5          (0%, 0%, 100%)
   backed area     (30%, 20%, 50%) (35%, 17.5%, 47.5%) (~43.08%, ~21.54%, ~35.38%) (~41.67%, ~23.89%, ~34.44%)
-  adopt           (35%, 17.5%, 47.5%) = (7/20, 7/40, 19/40)  not in steps
-  off the aim by  7.5%
-  blend           7/12 of node 1 + 5/12 of node 5
-  blend           3/4 of node 3 + 1/4 of node 4
+  adopt           (~34.29%, ~21.43%, ~44.29%) = (12/35, 3/14, 31/70)  not in steps
+  off the aim by  ~4.29%
+  blend           1/7 of node 1 + 6/7 of node 3
+  blend           19/35 of node 1 + 3/35 of node 2 + 13/35 of node 5
+  blend           5/49 of node 2 + 31/49 of node 3 + 13/49 of node 4
