@@ -1,11 +1,13 @@
 // What a plan tries to be near: the median share of each source. The medians needn't add up to one,
 // so an aim isn't a mix.
+part proofs/aim
+
 import big { Integer }
 import ./fraction { Fraction }
 import ./grid { Row, Steps, quotient, rows_in }
 import ./mix { Mix, Source, all_meet, over_one_denominator, part_of }
 import ./polygon { Polygon }
-import ./ratio { Ratio }
+import ./ratio { Ratio, chain, plus_keeps_order }
 import ./vector { Limit, Vector }
 
 // Each share is its part over `whole`, so that gaps can be compared without reducing a fraction.
@@ -20,15 +22,28 @@ spec fn Aim.is_within(self, mix: Mix, gap: Ratio) -> Bool {
   }
 }
 
+// No mix in the area has a smaller gap than `floor`.
+spec fn Aim.is_floor(self, floor: Ratio, area: Polygon) -> Bool {
+  every mix: Mix {
+    every gap: Ratio {
+      if area.holds(mix) and @is_within(mix, gap) { floor.at_most(gap) }
+    }
+  }
+}
+
 // The mix's gap is at most two steps more than that of any mix in the area.
 pub spec fn Aim.is_nearly_best(self, mix: Mix, area: Polygon, steps: Steps) -> Bool {
   every other: Mix {
     every gap: Ratio {
       if area.holds(other) and @is_within(other, gap) {
-        @is_within(mix, gap.plus(Ratio { above: 2, below: steps }))
+        @is_within(mix, two_steps_past(gap, steps))
       }
     }
   }
+}
+
+spec fn two_steps_past(gap: Ratio, steps: Steps) -> Ratio {
+  gap.plus(Ratio { above: 2, below: steps })
 }
 
 pub fn Aim.median_of(mixes: [Mix]) -> Aim {
@@ -51,7 +66,12 @@ fn median(mixes: [Mix], source: Source) -> Fraction {
 
 // Returns the most that the mix differs from the aim in any share.
 pub fn Aim.gap(self, mix: Mix) -> Fraction {
-  Fraction(@scaled_gap(mix.parts), @whole.mul(mix.parts.sum()))
+  claim @is_within(mix, result.value())
+
+  largest = @scaled_gap(mix.parts)
+  gap = Fraction(largest, @whole.mul(mix.parts.sum()))
+  proof bound_is_gap(self, mix, largest.value(), gap.value())
+  gap
 }
 
 // This is the gap, times the aim's `whole` and the sum of the parts.
@@ -80,17 +100,42 @@ pub fn Aim.choose(self, area: Polygon, steps: Steps) -> Mix {
   claim @is_nearly_best(result, area, steps)
 
   least = @least_gap(area)
-  if @nearest_in_steps(area, steps) is some(mix)
-      and not @gap(mix).exceeds(least.add(Fraction.of(2, steps))) {
+  if @nearest_in_steps(area, steps) is some(mix) and @is_near_enough(mix, least, steps) {
+    proof near_floor_is_nearly_best(self, mix, least.value(), area, steps)
     return mix
   }
 
-  @nearest(@part_within(area, least).corners)
+  nearest = @nearest(@part_within(area, least).corners)
+  proof stays_within_two_steps(self, nearest, least.value(), steps)
+  proof near_floor_is_nearly_best(self, nearest, least.value(), area, steps)
+  nearest
+}
+
+fn Aim.is_near_enough(self, mix: Mix, least: Fraction, steps: Steps) -> Bool {
+  claim if result { @is_within(mix, two_steps_past(least.value(), steps)) }
+
+  (gap, two_steps) = (@gap(mix), Fraction.of(2, steps))
+  allowed = least.add(two_steps)
+  proof {
+    exact = two_steps_past(least.value(), steps)
+    plus_keeps_order(least.value(), two_steps.value(), least.value(), Ratio {
+      above: 2,
+      below: steps,
+    })
+
+    chain(allowed.value(), least.value().plus(two_steps.value()), exact)
+    chain(gap.value(), allowed.value(), exact)
+    stays_within(self, mix, gap.value(), exact)
+  }
+
+  not gap.exceeds(allowed)
 }
 
 // Returns the least gap of any mix in the area. Each set of weights gives a floor under the gaps,
 // and by the duality of linear programs, the highest of these floors is reached.
 fn Aim.least_gap(self, area: Polygon) -> Fraction {
+  claim @is_floor(result.value(), area)
+
   // What keeps the gap from being less is one share, or shares that have to add up to one, or a
   // side of the area with two of the shares.
   var tried = directions() + [Vector.of(1, 1, 1), Vector.of(-1, -1, -1)]
@@ -123,15 +168,31 @@ fn directions() -> List<Vector> {
 // No mix in the area has a smaller gap than this. A weighted mean of a mix's offsets is never more
 // than its gap, and is least at a corner.
 fn Aim.floor(self, area: Polygon, weights: Vector) -> Fraction {
-  parts = area.lowest_corner(weights).parts
-  Fraction(weights.dot(@offsets(parts)), weights.length().mul(@whole).mul(parts.sum()))
+  claim @is_floor(result.value(), area)
+
+  lowest = area.lowest_corner(weights)
+  lead = weights.dot(@offsets(lowest.parts))
+  floor = Fraction(lead, weights.length().mul(@whole).mul(lowest.parts.sum()))
+  prove lead.value() == @lead(lowest, weights)
+  proof lowest_gives_floor(self, area, lowest, weights, floor.value())
+  floor
 }
 
 // Returns the part of the area whose mixes have at most that gap. There has to be some.
 fn Aim.part_within(self, area: Polygon, gap: Fraction) -> Polygon {
+  claim every corner in result.corners { area.holds(corner) and @is_within(corner, gap.value()) }
+
   var part = copy area
-  for direction in directions() {
-    part = part.clip(@fence(direction, gap)) else panic("a mix of the area has the least gap")
+  ways = directions()
+  for at, way in ways {
+    invariant every corner in part.corners { area.holds(corner) }
+    invariant every done in ways[..at] { all_meet(part.corners, @no_further(done, gap.value())) }
+
+    part = part.clip(@fence(way, gap)) else panic("a mix of the area has the least gap")
+  }
+
+  prove every corner in part.corners { @is_within(corner, gap.value()) } by {
+    fences_close_in(self, corner, gap.value(), ways)
   }
 
   part
@@ -139,11 +200,15 @@ fn Aim.part_within(self, area: Polygon, gap: Fraction) -> Polygon {
 
 // Returns the line on which a mix is `gap` past the aim in that direction.
 fn Aim.fence(self, direction: Vector, gap: Fraction) -> Vector {
+  claim result.limit() == @no_further(direction, gap.value())
+
   reach = direction.dot(@parts).mul(gap.denominator).add(gap.numerator.mul(@whole))
   Vector.filled(reach).add(direction.scale(@whole.mul(gap.denominator).neg()))
 }
 
 fn Aim.nearest_in_steps(self, area: Polygon, steps: Steps) -> Mix? {
+  claim if result is some(mix) { area.holds(mix) }
+
   rows = rows_in(area, steps)
   if rows.is_empty() { return none }
 

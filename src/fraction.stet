@@ -52,6 +52,8 @@ fn parse_digits(text: Str) -> Integer? {
 }
 
 pub fn Fraction.add(self, other: Fraction) -> Fraction {
+  claim result.value().equals(@value().plus(other.value()))
+
   Fraction(
     @numerator.mul(other.denominator).add(other.numerator.mul(@denominator)),
     @denominator.mul(other.denominator),

@@ -24,6 +24,11 @@ pub spec fn Mix.takes(self, source: Source) -> Ratio {
   Ratio { above: part_of(@parts, source), below: @parts.total() }
 }
 
+// The sum of its shares, each times its weight.
+pub spec fn Mix.weighed(self, weights: Vector) -> Ratio {
+  Ratio { above: @parts.slack(weights.limit()), below: @parts.total() }
+}
+
 pub spec fn part_of(parts: Vector, source: Source) -> Int {
   match source {
     :reservoirs => parts.x.value()

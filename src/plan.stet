@@ -80,6 +80,9 @@ pub fn Plan.new(
     }
   }
 
+  // The plan is in the backed area, so a current mix that's outside it is never kept.
+  claim result.area.holds(result.mix)
+
   // No backed mix is more than two steps nearer the aim, unless a current mix was given.
   claim if current is none { aim_of(last).is_nearly_best(result.mix, result.area, steps) }
 

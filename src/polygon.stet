@@ -116,11 +116,21 @@ pub fn Polygon.intersect(take self, other: Polygon) -> Polygon? {
 
 // Returns the part of the polygon whose dot product with the line isn't negative, if there's any.
 pub fn Polygon.clip(self, line: Vector) -> Polygon? {
+  claim if result is some(part) { all_meet(part.corners, line.limit()) }
+  claim every limit: Limit {
+    if result is some(part) and all_meet(@corners, limit) { all_meet(part.corners, limit) }
+  }
+
   kept = @corners.filter(corner => line.dot(corner.parts).sign() >= 0) + @crossings(line)
   if kept.is_empty() { none } else { Polygon.around(kept) }
 }
 
 fn Polygon.crossings(self, line: Vector) -> List<Mix> {
+  claim all_meet(result, line.limit())
+  claim every limit: Limit {
+    if all_meet(@corners, limit) { all_meet(result, limit) }
+  }
+
   var found = List<Mix>()
   for at, corner in @corners {
     if crossing(corner.parts, @corner_after(at).parts, line) is some(mix) { found.push(mix) }
@@ -131,12 +141,30 @@ fn Polygon.crossings(self, line: Vector) -> List<Mix> {
 
 // Returns a corner whose shares, with those weights, add up to the least.
 pub fn Polygon.lowest_corner(self, weights: Vector) -> Mix {
+  claim every mix: Mix {
+    if @holds(mix) { result.weighed(weights).at_most(mix.weighed(weights)) }
+  }
+
   var lowest = @corners[0]
-  for corner in @corners {
+  for at, corner in @corners {
+    invariant every seen in @corners[..at] {
+      lowest.weighed(weights).at_most(seen.weighed(weights))
+    }
+
     here = weights.dot(corner.parts).mul(lowest.parts.sum())
     if here.compare(weights.dot(lowest.parts).mul(corner.parts.sum())) < 0 { lowest = corner }
   }
 
+  // To weigh at least that much is a straight-line limit.
+  spec (own, least) = (weights.limit(), lowest.weighed(weights))
+  spec limit = Limit {
+    x: own.x * least.below - least.above,
+    y: own.y * least.below - least.above,
+    z: own.z * least.below - least.above,
+  }
+
+  prove every mix: Mix { mix.meets(limit) == least.at_most(mix.weighed(weights)) }
+  prove all_meet(@corners, limit)
   lowest
 }
 
@@ -149,6 +177,11 @@ fn Polygon.corner_after(self, at: Size) -> Mix { @corners[(at + 1) % @corners.si
 
 // Returns where the segment from a to b passes from one side of the line to the other.
 fn crossing(a: Vector, b: Vector, line: Vector) -> Mix? {
+  claim if result is some(mix) { mix.meets(line.limit()) }
+  claim every limit: Limit {
+    if result is some(mix) and a.slack(limit) >= 0 and b.slack(limit) >= 0 { mix.meets(limit) }
+  }
+
   (offset_a, offset_b) = (line.dot(a), line.dot(b))
   if offset_a.sign() * offset_b.sign() >= 0 { return none }
   Mix.of_ratio(a.scale(offset_b.abs()).add(b.scale(offset_a.abs())))

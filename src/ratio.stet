@@ -32,6 +32,11 @@ pub proof fn equals_keeps_order(a: Ratio, b: Ratio, like_a: Ratio, like_b: Ratio
   claim a.at_most(b) == like_a.at_most(like_b)
 }
 
+pub proof fn plus_keeps_order(a: Ratio, b: Ratio, above_a: Ratio, above_b: Ratio) {
+  require a.at_most(above_a), b.at_most(above_b)
+  claim a.plus(b).at_most(above_a.plus(above_b))
+}
+
 pub proof fn minus_keeps_order(a: Ratio, b: Ratio, larger: Ratio, smaller: Ratio) {
   require a.at_most(larger), smaller.at_most(b)
   claim a.minus(b).at_most(larger.minus(smaller))

@@ -74,6 +74,9 @@ pub spec fn Vector.slack(self, limit: Limit) -> Int {
   limit.x * @x.value() + limit.y * @y.value() + limit.z * @z.value()
 }
 
+// The limit that a mix meets if its dot product with this vector isn't negative.
+pub spec fn Vector.limit(self) -> Limit { Limit { x: @x.value(), y: @y.value(), z: @z.value() } }
+
 pub spec fn determinant(a: Vector, b: Vector, c: Vector) -> Int {
   (a.y.value() * b.z.value() - a.z.value() * b.y.value()) * c.x.value()
     + (a.z.value() * b.x.value() - a.x.value() * b.z.value()) * c.y.value()
