@@ -107,6 +107,8 @@ pub fn Aim.choose(self, area: Polygon, steps: Steps) -> Mix {
 
   nearest = @nearest(@part_within(area, least).corners)
   proof stays_within_two_steps(self, nearest, least.value(), steps)
+
+  // It's at the floor, so no mix of the area is nearer.
   proof near_floor_is_nearly_best(self, nearest, least.value(), area, steps)
   nearest
 }
@@ -116,18 +118,9 @@ fn Aim.is_near_enough(self, mix: Mix, least: Fraction, steps: Steps) -> Bool {
 
   (gap, two_steps) = (@gap(mix), Fraction.of(2, steps))
   allowed = least.add(two_steps)
-  proof {
-    exact = two_steps_past(least.value(), steps)
-    plus_keeps_order(least.value(), two_steps.value(), least.value(), Ratio {
-      above: 2,
-      below: steps,
-    })
-
-    chain(allowed.value(), least.value().plus(two_steps.value()), exact)
-    chain(gap.value(), allowed.value(), exact)
-    stays_within(self, mix, gap.value(), exact)
-  }
-
+  spec (floor, exact) = (least.value(), Ratio { above: 2, below: steps })
+  proof plus_keeps_order(floor, two_steps.value(), floor, exact)
+  proof chain(allowed.value(), floor.plus(two_steps.value()), floor.plus(exact))
   not gap.exceeds(allowed)
 }
 

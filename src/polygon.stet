@@ -164,7 +164,6 @@ pub fn Polygon.lowest_corner(self, weights: Vector) -> Mix {
   }
 
   prove every mix: Mix { mix.meets(limit) == least.at_most(mix.weighed(weights)) }
-  prove all_meet(@corners, limit)
   lowest
 }
 

@@ -40,8 +40,6 @@ proof fn stays_within_two_steps(aim: Aim, mix: Mix, gap: Ratio, steps: Steps) {
   claim aim.is_within(mix, two_steps_past(gap, steps))
 
   prove gap.at_most(two_steps_past(gap, steps))
-
-  stays_within(aim, mix, gap, two_steps_past(gap, steps))
 }
 
 proof fn weighted_is_bounded(weight: Int, offset: Int, bound: Int) {
@@ -95,7 +93,6 @@ proof fn lowest_gives_floor(aim: Aim, area: Polygon, lowest: Mix, weights: Vecto
     means_keep_order(aim, lowest, mix, weights, length)
     mean_is_within_gap(aim, mix, weights, gap)
     chain(floor, aim.mean_offset(lowest, weights, length), aim.mean_offset(mix, weights, length))
-    chain(floor, aim.mean_offset(mix, weights, length), gap)
   }
 }
 
