@@ -232,6 +232,21 @@ test "a current mix that isn't backed is changed, even by one step" with scenari
   })
 }
 
+const not_backed: Str = embed "../test/plans/not_backed.out"
+const exact_not_backed: Str = embed "../test/plans/exact_not_backed.out"
+
+test "a current mix that isn't backed is marked, with or without --exact" with scenarios {
+  with_tool(() => {
+    one_round = "{four_plans} stubborn:0,0,1 --network steady --tolerance 0.7"
+    expect run_command("{one_round} --plan 5% --current 35%,15%,50%")
+      == CommandResult { stdout: not_backed }
+
+    plans = "55%,28%,17% 41%,36%,23% 41%,48%,11% 43%,27%,30% 36%,37%,27%"
+    expect run_command("{plans} --exact --plan 2% --current 42%,36%,22%")
+      == CommandResult { stdout: exact_not_backed }
+  })
+}
+
 test "--current is refused without --plan, or unless it's a mix with no liar's word"
     with scenarios {
   with_tool(() => {

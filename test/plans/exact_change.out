@@ -25,7 +25,7 @@ Plan in steps of 1/20
   from 4          (1/2, 1/10, 2/5)
   from 5          (0, 0, 1)
   backed area     (3/10, 1/5, 1/2) (7/20, 7/40, 19/40) (28/65, 14/65, 23/65) (5/12, 43/180, 31/90)
-  current         (0, 1/5, 4/5)
+  current         (0, 1/5, 4/5)  not backed
   adopt           (35%, 20%, 45%) = (7/20, 1/5, 9/20)
   change          (+7/20, 0, -7/20)
   off the aim by  1/20

@@ -25,7 +25,7 @@ Plan in steps of 1/20
   from 5          (35%, 35%, 30%)
   missing         2
   backed area     (35%, 35%, 30%) (45%, 25%, 30%) (55%, 30%, 15%) (40%, 45%, 15%)
-  current         (~33.33%, ~33.33%, ~33.33%)
+  current         (~33.33%, ~33.33%, ~33.33%)  not backed
   adopt           (45%, 30%, 25%) = (9/20, 3/10, 1/4)
   change          (~+11.67%, ~-3.33%, ~-8.33%)
   off the aim by  3%
