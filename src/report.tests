@@ -1,3 +1,5 @@
+import ./plain_geometry { Spot, all_spots, depth }
+
 // Returns the labels and the polygons of the rows that omit someone. Only the view matters to them.
 fn without_rows(view: [Proposal], liars: Size) -> List<Text> {
   move = Move { view: copy view, area: polygon_of(view), middle: view[0].mix, mix: view[0].mix }
@@ -34,4 +36,25 @@ test "a change is the plan less the current mix, or none" {
   expect Notation.percentages.change(current, adopted) == "(~+16.67%, 0%, ~-16.67%)"
   expect Notation.fractions.change(current, adopted) == "(+1/6, 0, -1/6)"
   expect each(Notation.all).change(current, current) == "none"
+}
+
+type FewSteps = Int where 1 <= it <= 24
+
+// The spots are often on the area's edge, and may be near the plan or far from it.
+test "a current mix is marked just when it isn't backed, and is otherwise kept if it's near" (
+  spots: [Spot; 5],
+  steps: FewSteps,
+  notation: Notation,
+) {
+  (record, liars) = (spots.map(spot => some(spot.mix())), each(0, 1))
+  usual = Plan(record, record, liars, steps).mix
+  for spot in all_spots() {
+    (current, is_backed) = (spot.mix(), depth(spot, spots) > liars)
+    printed = adoption(Plan(record, record, liars, steps, current), notation)
+    mark = if is_backed { "" } else { "  not backed" }
+    expect printed.contains("\n  current         {notation.mix(current)}{mark}\n")
+
+    is_near = not spread([current, usual]).exceeds(Fraction.of(1, steps))
+    expect printed.contains("\n  change          none\n") == (is_backed and is_near)
+  }
 }

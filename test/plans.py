@@ -123,7 +123,7 @@ def expected_rows(first, last, size, liars, steps, current):
         yield "missing", numbered(missing)
     yield "backed area", " ".join(map(shown, area))
     if current:
-        yield "current", shown(current)
+        yield "current", shown(current) + ("" if intersect([current], area) else "  not backed")
         outcome = fate(current, plan, area, steps)
         fates[outcome] += 1
         plan = current if outcome == "kept" else plan
