@@ -1,12 +1,7 @@
 # Notes
 
 ## Open questions about the spec
-**Should a current mix be kept if the proposals no longer back it?** The ticket for `--current` keeps
-any mix within one step of the plan, but that can break rules 10 and 11. With
-`1,0,0 1,0,0 0,1,0 0,1,0 stubborn:0,0,1 --network steady --plan 2% --current 49%,49%,2%`, it would
-keep desalination that only the liar wants. So a current mix is kept only if it's also in the backed
-area. Being in the honest polygon isn't enough, since the nodes don't know who lied (rule 9). A
-council can therefore still be given a change of one step or less, and no row says why.
+None.
 
 ## Rules that must always hold
 1. Every mix is three exact fractions, none negative, that add up to one.
@@ -28,6 +23,8 @@ council can therefore still be given a change of one step or less, and no row sa
 13. The current mix plus the exact change is the plan.
 14. Without `--current`, the plan's gap from the aim is at most two steps more than that of any
     backed mix.
+15. A current mix is marked `not backed` exactly when it's outside the backed area, and is then never
+    kept.
 
 ## Other rules that a user would notice
 - Shares that don't add up to exactly one are refused, never rescaled: write `1/3`, not `33%`.
@@ -84,3 +81,6 @@ council can therefore still be given a change of one step or less, and no row sa
   can double a fraction's digits in every round.
 - No group is refused for being large, though each liar makes a run about twelve times as long, and a
   large group prints no round until it has been simulated.
+- A current mix outside the backed area is never kept, so a council can be given a change of one step
+  or less. Keeping it could break rules 10 and 11, and being in the honest polygon isn't enough,
+  since the nodes don't know who lied (rule 9).

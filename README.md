@@ -99,7 +99,12 @@ steps away, so it gives the usual plan, and the change in each source:
     change          (+2%, 0%, -2%)
 
 **A current mix outside the backed area is never kept,** however near it is, since it may be one that
-only a liar supports. So `--current 43%,22%,35%` gets a change of `(-1%, 0%, +1%)`.
+only a liar supports. Near or far, it's marked `not backed`, though a mix on the area's edge is
+backed. So `--current 43%,22%,35%` gives:
+
+    current         (43%, 22%, 35%)  not backed
+    adopt           (42%, 22%, 36%) = (21/50, 11/50, 9/25)
+    change          (-1%, 0%, +1%)
 
 ## What's proved, and what's tested
 **Proved,** for groups of any size, on every network and seed, and for every run that ends without a

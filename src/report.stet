@@ -97,7 +97,10 @@ pub fn adoption(plan: Plan, notation: Notation) -> Text {
   lines += proposal_rows(plan.proposals, notation)
   if not plan.missing.is_empty() { lines.push(row("missing", numbered(plan.missing))) }
   lines.push(row("backed area", notation.polygon(plan.area)))
-  if plan.current is some(current) { lines.push(row("current", notation.mix(current))) }
+  if plan.current is some(current) {
+    mark = if plan.area.contains(current) { "" } else { "  not backed" }
+    lines.push(row("current", "{notation.mix(current)}{mark}"))
+  }
 
   note = if plan.is_in_steps() { "" } else { "  not in steps" }
   lines.push(row("adopt", "{plan.mix.percentages()} = {plan.mix}{note}"))
