@@ -311,6 +311,31 @@ test "bad options are refused" with scenarios {
   })
 }
 
+test "an option that takes a value is refused if it's given twice" with scenarios {
+  with_tool(() => {
+    for (name, options) in [
+      ("--current", "--plan 1% --current 41%,22%,37% --current 1,0,0"),
+      ("--current", "--current 1,0,0 --plan 1% --current=1,0,0"),
+      ("--plan", "--plan 1% --plan 1%"),
+      ("--liars", "--liars 1 --liars 1"),
+      ("--tolerance", "--tolerance 1% --tolerance 1/2"),
+      ("--network", "--network=hostile --network steady"),
+      ("--seed", "--seed 1 --exact --seed 1"),
+    ] {
+      run = run_command("{four_plans} stubborn:0,0,1 {options}")
+      expect run.exit_code == 2 and run.stdout == ""
+      expect run.stderr.contains("{name} was given twice")
+    }
+  })
+}
+
+test "--exact takes no value, so it may be repeated" with scenarios {
+  with_tool(() => {
+    run = run_command("1,0,0 --liars 0 --exact --exact")
+    expect run.exit_code == 0 and run == run_command("1,0,0 --liars 0 --exact")
+  })
+}
+
 test "the same command prints the same run" with scenarios {
   with_tool(() => {
     command = "{four_plans} forger:0,0,1 --tolerance 1/2"
