@@ -38,6 +38,8 @@ all five proposals, and draw these polygons, each given by its corners:
 | `--plan STEP` | | Prints one plan to adopt, and not the rounds. STEP is 1/K for a whole K from 1 to 10,000, as in `5%`. |
 | `--current MIX` | | The mix in force, which is kept if it's backed and within one step of the plan. It needs `--plan`. |
 
+An option that takes a value is refused if it's given twice, even with the same value.
+
 A refused command exits with 2, one that can't write its output with 101, and one whose pipe was
 closed with 141. There's a polygon for every set of possible liars, so the work grows steeply:
 13 nodes with 3 liars take under a second, 17 with 4 about 4 s, and 21 with 5 about 50 s.

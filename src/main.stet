@@ -155,7 +155,7 @@ fn run(options: Options) uses Console {
 }
 
 fn main() -> u8 {
-  options = cli.read<Options>("blend") catch e { return cli.report(e) }
+  options = cli.read<Options>("blend", reject_repeats: true) catch e { return cli.report(e) }
   run(options) catch e {
     return io.report(2, "blend: {system.unquoted_line(e.message)}")
   }
