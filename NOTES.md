@@ -81,6 +81,7 @@ None.
   can double a fraction's digits in every round.
 - No group is refused for being large, though each liar makes a run about twelve times as long, and a
   large group prints no round until it has been simulated.
+- The limits in README.md's "What a council should know" are accepted.
 - A current mix outside the backed area is never kept, so a council can be given a change of one step
   or less. Keeping it could break rules 10 and 11, and being in the honest polygon isn't enough,
   since the nodes don't know who lied (rule 9).

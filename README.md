@@ -108,6 +108,15 @@ backed. So `--current 43%,22%,35%` gives:
     adopt           (42%, 22%, 36%) = (21/50, 11/50, 9/25)
     change          (-1%, 0%, +1%)
 
+## What a council should know
+- The proposals' order and the seed can move the plan by several points, even with no liar. With no
+  liar and one round, as with `--tolerance 0.7`, they can't.
+- The rounds aren't a vote. One liar can sway the plan far within the honest polygon, and a liar and
+  one dissenter can pull all the rest halfway.
+- On a real network, an honest proposal that missed the deadline could let a liar's mix in. The late
+  node would be taken for the liar.
+- With one liar among nine nodes or more, a `two-faced:` liar's proposal goes unheard.
+
 ## What's proved, and what's tested
 **Proved,** for groups of any size, on every network and seed, and for every run that ends without a
 panic. N is the stated number of liars.

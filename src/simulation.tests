@@ -1,7 +1,7 @@
 import ./fraction { Fraction }
 import ./middle { rounds_needed }
 import ./mix { spread }
-import ./plain_geometry { Spot }
+import ./plain_geometry { Spot, mixes_at }
 import ./polygon { Polygon }
 
 fn honest(mixes: [Mix]) -> List<Planner> { mixes.map(mix => Planner { mix }) }
@@ -157,6 +157,16 @@ test "if no honest plan uses desalination, no final mix does" (
   for mix in checked_run(Council(plans + [liar(lie)], 1), Fraction.of(1, 2), delays, seed) {
     expect mix.share(:desalination) == Fraction.of(0, 1)
   }
+}
+
+test "with no liar and one round, the order and the seed don't move the plan" (
+  spots: [Spot; 5],
+  delays: Delays,
+  seed: Int,
+) {
+  (usual, shuffled) = (Council(honest(mixes_at(spots)), 1), seated(spots, [none], seed))
+  expect shuffled.adopted_plan(shuffled.run(1, delays, seed), 50, none).mix
+    == usual.adopted_plan(usual.run(1, :steady, 1), 50, none).mix
 }
 
 test "a lone node with no liars keeps its plan" {
