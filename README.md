@@ -139,8 +139,11 @@ panic. N is the stated number of liars.
 
 *The plan,* with or without a current mix, so long as the nodes wait until the network is quiet
 - Every honest node arrives at the very same plan and blends.
-- The plan lies within the polygon of the honest starting proposals. Part of that is checked on every
-  run: that a plan in steps is in the backed area.
+- The plan lies within the backed area, and within the polygon of the honest starting proposals. Part
+  of that is checked on every run: that the best mix in steps is in the backed area.
+- Without a current mix, the plan's gap from the aim is at most two steps more than that of any mix
+  in the backed area. Part of that is checked on every run: that some mix there has the least gap
+  that was worked out. Finding the aim, and all of the backed area, is only tested.
 - Every blend gives exactly the plan, from one to three of round 1's proposals, with weights above
   zero that add up to one.
 - At least one blend uses honest starting proposals alone. Part of that is checked on every run: that
@@ -155,8 +158,8 @@ panic. N is the stated number of liars.
 The proofs allow for any order of delivery and anything that a liar could send, so long as the network
 names each message's true sender and loses nothing between honest nodes. They don't cover reading the
 command line, passing `--plan` and `--current` on to the rules, or printing. So it's only tested that
-the printed change leads from the current mix to the plan. Most of the claims are in
-src/simulation.stet and src/plan.stet.
+the printed change leads from the current mix to the plan, and that `not backed` marks just the current
+mixes outside the backed area. Most of the claims are in src/simulation.stet and src/plan.stet.
 
 **Checked on every run,** with a panic (exit code 101) if it fails:
 - The final mixes are within the tolerance. The check is proved to cover every pair of honest nodes
@@ -164,7 +167,8 @@ src/simulation.stet and src/plan.stet.
 - Shortening changes no share by more than a billionth in round 1, and half as much in each round
   after. The proof that the nodes converge allows for that.
 - A node has heard more than 3N proposals when it moves, and their common area isn't empty.
-- A plan in steps is in the backed area, and each set of possible liars got a blend without them.
+- The best mix in steps is in the backed area, and so is a mix with the least gap that was worked out.
+- Each set of possible liars got a blend without them.
 - No mix is built from a negative part or from nothing, and reducing a fraction leaves no remainder.
 
 **Only tested:**
@@ -176,10 +180,12 @@ src/simulation.stet and src/plan.stet.
   plain model on generated points. By Helly's theorem, two honest nodes' common areas then overlap.
 - The command line is read correctly, and the text shows what the nodes did. test/polygons.py works
   out every polygon in some runs with up to three liars, by its own geometry.
-- The usual plan is in whole steps if it can be, and is the nearest to the aim. Ties go the right way,
-  and the blends are the first in order. Those are compared with trying every mix in steps and every
-  set of nodes. test/plans.py works out the printed plan, gap and change by its own geometry, with and
-  without a current mix, and checks that the finest step adds under a second.
+- The usual plan is the best mix in steps whenever that's near enough, and otherwise the nearest mix.
+  Ties go the right way, and the blends are the first in order. Those are compared with trying every
+  mix in steps, every place where the nearest mix could be, and every set of nodes. test/plans.py
+  works out the printed plan, gap, change and marks by its own geometry, with and without a current
+  mix, and checks that the finest step adds under a second.
+- With no liar and one round, the order and the seed don't move the plan.
 - Each kind of liar and of network does what it's said to.
 - The same command prints the same run. The compiler also keeps the clock, files and unseeded random
   numbers out of a run.
