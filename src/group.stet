@@ -8,7 +8,7 @@ pub type Group { pub readonly size: Size, pub readonly liars: Size }
 
 // A node can't wait for the liars, who may be silent, and as many of those that it does hear may
 // be lies. In a plane, the polygons that omit them only have to meet if it hears three times that
-// many, and one more.
+// many, and one more. That's the known bound when messages can be late (Mendes and Herlihy, 2013).
 pub fn smallest_group(liars: Size) -> Int { 4 * liars + 1 }
 
 // Returns none if the group is too small.

@@ -1,6 +1,6 @@
 #!/usr/bin/env python3
-# Works out the plan and its blends from the rules in NOTES.md, and compares what the built program
-# prints. The liars are silent or stubborn, so that every record is known.
+# Works out the plan and its blends from the rules in README.md and NOTES.md, and compares what the
+# built program prints. The liars are silent or stubborn, so that every record is known.
 import collections
 import functools
 import itertools
