@@ -1,3 +1,4 @@
+import ./fixtures { FewSteps, whole_triangle }
 import ./plain_geometry { Spot, mixes_at }
 
 fn Aim.shares(self) -> Text {
@@ -7,7 +8,7 @@ fn Aim.shares(self) -> Text {
 test "the aim is each source's median, and needn't add up to one" {
   expect Aim.median_of([Mix.of(6, 3, 1), Mix.of(2, 6, 2), Mix.of(3, 2, 5)]).shares()
     == "30% 30% 20%"
-  expect Aim.median_of([Mix.of(1, 0, 0), Mix.of(0, 1, 0), Mix.of(0, 0, 1)]).shares() == "0% 0% 0%"
+  expect Aim.median_of(whole_triangle()).shares() == "0% 0% 0%"
   expect Aim.median_of([Mix.of(1, 1, 2)]).shares() == "25% 25% 50%"
 }
 
@@ -31,10 +32,6 @@ test "the least gap wins, then less desalination, then less groundwater" {
     (Mix.of(1, 0, 0), Mix.of(0, 1, 0)),
   )
   expect aim.nearest([winner, loser]) == winner and aim.nearest([loser, winner]) == winner
-}
-
-fn everything() -> Polygon {
-  Polygon.around([Mix.of(1, 0, 0), Mix.of(0, 1, 0), Mix.of(0, 0, 1)])
 }
 
 test "a mix in steps is chosen if it's two steps worse than the nearest, but no more" {
@@ -72,10 +69,9 @@ test "when desalination has the largest gap, the least groundwater within that g
 }
 
 test "the finest step" {
-  expect Aim.median_of([Mix.of(1, 1, 1)]).choose(everything(), 10_000) == Mix.of(3334, 3333, 3333)
+  everything = Polygon.around(whole_triangle())
+  expect Aim.median_of([Mix.of(1, 1, 1)]).choose(everything, 10_000) == Mix.of(3334, 3333, 3333)
 }
-
-type FewSteps = Int where 1 <= it <= 30
 
 // Returns the three medians in 24ths.
 fn plain_aim(spots: [Spot]) -> List<Int> {

@@ -1,9 +1,6 @@
+import ./fixtures { at, proposed, whole_triangle }
 import ./mix { Source }
 import ./plain_geometry { Spot, all_spots, depth, mixes_at }
-
-fn proposed(mixes: [Mix]) -> List<Proposal> {
-  List.filled_by(mixes.size, author => Proposal { author, mix: mixes[author] })
-}
 
 fn Blend.authors(self) -> List<Int> { @portions.map(portion => Int(portion.proposal.author)) }
 
@@ -12,12 +9,11 @@ fn described(mix: Mix, mixes: [Mix], doubt: Size) -> List<Text> {
     .map(blend => blend.portions.map(part => "{part.weight} of {part.proposal.author}").join(" + "))
 }
 
-fn at(x: Size, y: Size) -> Mix { Mix.of(x, y, 12 - x - y) }
-
 test "three corners blend into a mix, whichever way round they go" {
-  (x, y, z) = (Mix.of(1, 0, 0), Mix.of(0, 1, 0), Mix.of(0, 0, 1))
-  expect described(Mix.of(3, 2, 1), [x, y, z], 0) == ["1/2 of 0 + 1/3 of 1 + 1/6 of 2"]
-  expect described(Mix.of(3, 2, 1), [y, x, z], 0) == ["1/3 of 0 + 1/2 of 1 + 1/6 of 2"]
+  var corners = whole_triangle()
+  expect described(Mix.of(3, 2, 1), corners, 0) == ["1/2 of 0 + 1/3 of 1 + 1/6 of 2"]
+  corners.swap(0, 1)
+  expect described(Mix.of(3, 2, 1), corners, 0) == ["1/3 of 0 + 1/2 of 1 + 1/6 of 2"]
 }
 
 test "fewer nodes come before lower numbers" {

@@ -1,8 +1,5 @@
 import random
-
-fn group_of(size: Size, liars: Size) -> Group { Group.of(size, liars) else panic("too few nodes") }
-
-fn five() -> Group { group_of(5, 1) }
+import ./fixtures { group_of, group_of_five }
 
 type Plan = wet | dry
 
@@ -11,14 +8,14 @@ fn Plan.mix(self) -> Mix {
 }
 
 test "only the author's first proposal is echoed" {
-  var broadcast = Broadcast(five(), 2)
+  var broadcast = Broadcast(group_of_five(), 2)
   expect broadcast.hear(4, :propose, Plan.dry.mix()) is none
   expect broadcast.hear(2, :propose, Plan.wet.mix()) == :echo
   expect broadcast.hear(2, :propose, Plan.dry.mix()) is none
 }
 
 test "four echoes make a node ready, and a repeat doesn't count" {
-  var broadcast = Broadcast(five(), 0)
+  var broadcast = Broadcast(group_of_five(), 0)
   for sender in [0, 1, 2, 2, 2] { expect broadcast.hear(sender, :echo, Plan.wet.mix()) is none }
   expect broadcast.hear(3, :echo, Plan.dry.mix()) is none
   expect broadcast.hear(3, :echo, Plan.wet.mix()) is none
@@ -27,7 +24,7 @@ test "four echoes make a node ready, and a repeat doesn't count" {
 }
 
 test "a node joins two that are ready, and accepts at three" {
-  var broadcast = Broadcast(five(), 0)
+  var broadcast = Broadcast(group_of_five(), 0)
   expect broadcast.hear(0, :ready, Plan.wet.mix()) is none
   expect broadcast.hear(1, :ready, Plan.wet.mix()) == :ready
   expect broadcast.accepted is none
@@ -79,7 +76,7 @@ fn accepted_after(
 }
 
 fn some_group() -> Group {
-  each(five(), group_of(8, 1), group_of(9, 2), group_of(12, 2))
+  each(group_of_five(), group_of(8, 1), group_of(9, 2), group_of(12, 2))
 }
 
 // What each liar tells each honest node in each phase, if anything. A small group uses only some.

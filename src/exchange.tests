@@ -1,6 +1,4 @@
-fn among_five() -> Exchange {
-  Exchange(Group.of(5, 1) else panic("five nodes allow one liar"))
-}
+import ./fixtures { group_of_five }
 
 fn proposal_of(author: NodeId) -> Proposal { Proposal { author, mix: Mix.of(author, 1, 1) } }
 
@@ -19,14 +17,14 @@ fn Exchange.accept(edit self, authors: [NodeId]) -> List<Statement> {
 }
 
 test "a node reports its first quorum, once" {
-  var exchange = among_five()
+  var exchange = Exchange(group_of_five())
   expect exchange.accept([4, 0, 1]).is_empty()
   expect exchange.accept([3]) == [all_but(2)]
   expect exchange.accept([2]).is_empty()
 }
 
 test "a report only counts once all that it lists has been accepted" {
-  var exchange = among_five()
+  var exchange = Exchange(group_of_five())
   _ = exchange.accept([0, 1, 2, 3])
   for sender in 0..3 { _ = exchange.hear(sender, all_but(4)) }
   _ = exchange.hear(3, all_but(0))
@@ -37,14 +35,14 @@ test "a report only counts once all that it lists has been accepted" {
 }
 
 test "a node doesn't wait for a silent one" {
-  var exchange = among_five()
+  var exchange = Exchange(group_of_five())
   _ = exchange.accept([0, 1, 3, 4])
   for sender in [0, 1, 3, 4] { _ = exchange.hear(sender, all_but(2)) }
   expect exchange.view() == [proposal_of(0), proposal_of(1), proposal_of(3), proposal_of(4)]
 }
 
 test "a repeated, short or misshapen report makes no witness" {
-  var exchange = among_five()
+  var exchange = Exchange(group_of_five())
   _ = exchange.accept([0, 1, 2, 3, 4])
   for sender in [0, 1, 2, 2] { _ = exchange.hear(sender, all_but(4)) }
   _ = exchange.hear(4, :report([true, true, true, false, false]))
@@ -53,7 +51,7 @@ test "a repeated, short or misshapen report makes no witness" {
 }
 
 test "a proposal from outside the group is ignored" {
-  var exchange = among_five()
+  var exchange = Exchange(group_of_five())
   for sender in 0..5 {
     expect exchange.hear(sender, :relay(:ready, proposal_of(5))).is_empty()
   }

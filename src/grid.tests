@@ -1,3 +1,4 @@
+import ./fixtures { FewSteps, whole_triangle }
 import ./plain_geometry { Spot, mixes_at }
 
 fn listed(area: Polygon, steps: Steps) -> List<Mix> {
@@ -11,8 +12,8 @@ fn listed(area: Polygon, steps: Steps) -> List<Mix> {
 }
 
 test "the whole triangle holds every mix in steps" {
-  everything = Polygon.around([Mix.of(1, 0, 0), Mix.of(0, 1, 0), Mix.of(0, 0, 1)])
-  expect listed(everything, 1) == [Mix.of(1, 0, 0), Mix.of(0, 1, 0), Mix.of(0, 0, 1)]
+  everything = Polygon.around(whole_triangle())
+  expect listed(everything, 1) == whole_triangle()
   expect rows_in(everything, 10_000).sum(row => row.most - row.least + 1) == 50_015_001
 }
 
@@ -23,8 +24,6 @@ test "a point or a segment may hold no mix in steps" {
   level = Polygon.around([Mix.of(3, 3, 6), Mix.of(1, 5, 6)])
   expect listed(level, 4) == [Mix.of(1, 1, 2)] and listed(level, 2).is_empty()
 }
-
-type FewSteps = Int where 1 <= it <= 25
 
 test "the rows have just the mixes in steps that the area holds" (
   spots: [Spot; 5],

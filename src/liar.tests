@@ -1,3 +1,5 @@
+import ./fixtures { group_of_five }
+
 fn saying(author: Size, mix: Mix) -> Message {
   Message { round: 0, statement: :relay(:echo, Proposal { author, mix }) }
 }
@@ -5,9 +7,8 @@ fn saying(author: Size, mix: Mix) -> Message {
 // What node 4 sends when it wants only desalination, and ought to echo an even mix.
 fn sent(lie: Lie, author: Size, receiver: Size, seed: Int = 0) -> List<Message> {
   var rng = random.new(seed)
-  group = Group.of(5, 1) else panic("five nodes allow one liar")
   packet = Packet { sender: 4, receiver, message: saying(author, Mix.of(1, 1, 1)) }
-  lie.distort(packet, Mix.of(0, 0, 1), group, edit rng)
+  lie.distort(packet, Mix.of(0, 0, 1), group_of_five(), edit rng)
 }
 
 expect sent(:silent, 4, 0).is_empty()

@@ -1,7 +1,8 @@
 import random
+import ./fixtures { proposed, whole_triangle }
 import ./mix { spread }
 import ./plain_geometry { Spot, mixes_at }
-import ./safe_area { Proposal, safe_area }
+import ./safe_area { safe_area }
 import ./shortening { shortened }
 
 expect rounds_needed(Fraction.of(1, 1)) == 0
@@ -10,10 +11,9 @@ expect rounds_needed(Fraction.of(48, 100)) == 3
 expect rounds_needed(Fraction.of(1, 100)) == 13
 
 test "the middle of a point, a segment and the whole triangle" {
-  (a, b, c) = (Mix.of(1, 0, 0), Mix.of(0, 1, 0), Mix.of(0, 0, 1))
   expect simple_middle(Polygon.around([Mix.of(1, 10, 1000)])) == Mix.of(1, 10, 1000)
-  expect simple_middle(Polygon.around([a, b])) == Mix.of(1, 1, 0)
-  expect simple_middle(Polygon.around([a, b, c])) == Mix.of(1, 1, 1)
+  expect simple_middle(Polygon.around(whole_triangle()[..2])) == Mix.of(1, 1, 0)
+  expect simple_middle(Polygon.around(whole_triangle())) == Mix.of(1, 1, 1)
 }
 
 test "a roomy area gives whole percentages" {
@@ -43,8 +43,7 @@ test "each round shrinks the spread, and the digits don't run away" {
   var honest = List.filled_by(7, _ => random_mix(edit rng))
   var held: List<List<Mix>> = honest.map(mix => [mix])
   for round in 0..13 {
-    mixes = honest + [random_mix(edit rng), random_mix(edit rng)]
-    proposals = List.filled_by(9, author => Proposal { author, mix: mixes[author] })
+    proposals = proposed(honest + [random_mix(edit rng), random_mix(edit rng)])
     next = List.filled_by(7, missed => {
       simple_middle(safe_area(proposals.filter(proposal => proposal.author != missed), 2))
     })

@@ -1,12 +1,11 @@
 import big { Integer }
 import random
+import ./fixtures { group_of_five }
+import ./fraction { Fraction }
 import ./plain_geometry { Spot }
 import ./vector { Vector }
-import ./fraction { Fraction }
 
-fn first_of_five(rounds: Size) -> Node {
-  Node(0, Group.of(5, 1) else panic("five nodes allow one liar"), rounds, Mix.of(1, 0, 0))
-}
+fn first_of_five(rounds: Size) -> Node { Node(0, group_of_five(), rounds, Mix.of(1, 0, 0)) }
 
 fn opening(round: Size, mix: Mix) -> Message {
   Message { round, statement: :relay(:propose, Proposal { author: 0, mix }) }
@@ -99,7 +98,7 @@ test "a node's mix stays short, however long the proposals are" (
   seed: Int,
 ) {
   var rng = random.new(seed)
-  var node = Node(0, first_of_five(0).group, rounds.size, Mix.of(1, 1, 1))
+  var node = Node(0, group_of_five(), rounds.size, Mix.of(1, 1, 1))
   for round, spots in rounds {
     heard = spots[..rng.between(4, 5)]
     _ = node.play(round, heard.map(spot => long_mix_near(spot, is_flat, edit rng)))

@@ -1,22 +1,23 @@
-fn square() -> Record {
-  [Mix.of(0, 0, 4), Mix.of(2, 0, 2), Mix.of(2, 2, 0), Mix.of(0, 2, 2)]
-}
+import ./fixtures { square }
+
+// Four nodes propose the corners of the square.
+fn square_and(fifth: Mix?) -> Record { square().map(mix => some(mix)) + [fifth] }
 
 fn all_at(mix: Mix) -> Record { List.filled(5, mix) }
 
 test "a missing node is a known liar, so there's less doubt about the rest" {
   last = all_at(Mix.of(0, 0, 1))
-  doubted = Plan(square() + [Mix.of(1, 1, 2)], last, 1, 4)
+  doubted = Plan(square_and(Mix.of(1, 1, 2)), last, 1, 4)
   expect doubted.missing.is_empty() and doubted.area.corners == [Mix.of(1, 1, 2)]
 
-  trusted = Plan(square() + [none], last, 1, 4)
+  trusted = Plan(square_and(none), last, 1, 4)
   expect trusted.missing == [4] and trusted.area.corners.size == 4
   expect trusted.mix == Mix.of(0, 0, 1) and trusted.blends.size == 1
 }
 
 test "the aim counts a known liar, and a node that's only missing at the end isn't one" {
   (low, high) = (Mix.of(1, 0, 3), Mix.of(2, 0, 2))
-  plan = Plan(square() + [none], [none, low, low, high, high], 1, 8)
+  plan = Plan(square_and(none), [none, low, low, high, high], 1, 8)
   expect plan.missing == [4] and plan.mix == Mix.of(3, 0, 5) and plan.gap == Fraction.of(0, 1)
 }
 
@@ -34,7 +35,7 @@ test "a plan is in steps only if every share is" {
 
 // The whole square is backed, and the step is 10%.
 fn plan_in_square(aim: Mix, current: Mix?) -> Plan {
-  Plan(square() + [none], all_at(aim), 1, 10, current)
+  Plan(square_and(none), all_at(aim), 1, 10, current)
 }
 
 test "a current mix within one step is kept, with its own gap and blends" {

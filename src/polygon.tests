@@ -1,6 +1,5 @@
+import ./fixtures { at }
 import ./plain_geometry { Spot, all_spots, depth, mixes_at }
-
-fn at(x: Size, y: Size) -> Mix { Mix.of(x, y, 12 - x - y) }
 
 test "repeats, inner points and points along a side aren't corners" {
   mixes = [at(4, 0), at(1, 1), at(0, 4), at(2, 2), at(0, 0), at(4, 0), at(0, 2)]

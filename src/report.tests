@@ -1,3 +1,4 @@
+import ./fixtures { FewSteps, proposed }
 import ./plain_geometry { Spot, all_spots, depth }
 
 // Returns the labels and the polygons of the rows that omit someone. Only the view matters to them.
@@ -26,8 +27,7 @@ test "with two liars, a row omits each pair of the nodes that were heard" {
 
 test "there's one row for each set of possible liars" {
   (heard, liars, sets) = each((3, 0, 0), (4, 1, 4), (7, 2, 21), (10, 3, 120))
-  rows =
-    without_rows(List.filled_by(heard, author => Proposal { author, mix: Mix.of(1, 1, 1) }), liars)
+  rows = without_rows(proposed(List.filled(heard, Mix.of(1, 1, 1))), liars)
   expect rows.size == sets and Set.of(rows).size == sets
 }
 
@@ -37,8 +37,6 @@ test "a change is the plan less the current mix, or none" {
   expect Notation.fractions.change(current, adopted) == "(+1/6, 0, -1/6)"
   expect each(Notation.all).change(current, current) == "none"
 }
-
-type FewSteps = Int where 1 <= it <= 24
 
 // The spots are often on the area's edge, and may be near the plan or far from it.
 test "a current mix is marked just when it isn't backed, and is otherwise kept if it's near" (

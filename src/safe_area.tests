@@ -1,8 +1,5 @@
+import ./fixtures { proposed, square }
 import ./plain_geometry { Spot, all_spots, depth, mixes_at }
-
-fn proposed(mixes: [Mix]) -> List<Proposal> {
-  List.filled_by(mixes.size, author => Proposal { author, mix: mixes[author] })
-}
 
 test "each set of possible liars is omitted once" {
   proposals = proposed(List.filled(4, Mix.of(1, 1, 1)))
@@ -12,8 +9,7 @@ test "each set of possible liars is omitted once" {
 }
 
 test "the corners of a square leave only its middle" {
-  square = [Mix.of(0, 0, 4), Mix.of(2, 0, 2), Mix.of(2, 2, 0), Mix.of(0, 2, 2)]
-  expect safe_area(proposed(square), 1).corners == [Mix.of(1, 1, 2)]
+  expect safe_area(proposed(square()), 1).corners == [Mix.of(1, 1, 2)]
 }
 
 test "a lone outlier has no pull" {

@@ -1,3 +1,4 @@
+import ./fixtures { whole_triangle }
 import ./mix { spread }
 import ./plain_geometry { Spot, mixes_at }
 
@@ -5,8 +6,6 @@ import ./plain_geometry { Spot, mixes_at }
 fn beside(mix: Mix, toward: Mix) -> Mix {
   Mix.of_ratio(mix.parts.scale(Integer.from_int(7).pow(47)).add(toward.parts))
 }
-
-fn whole_triangle() -> List<Mix> { [Mix.of(1, 0, 0), Mix.of(0, 1, 0), Mix.of(0, 0, 1)] }
 
 test "a short mix is left alone, and so is one that the node has held" {
   expect shortened(Mix.of(1, 10, 1 << 55), whole_triangle(), 0) == Mix.of(1, 10, 1 << 55)
