@@ -45,6 +45,26 @@ test "nodes that heard different proposals each show their polygons" with scenar
   check_outputs([("two_camps", "{two_camps} --tolerance 0.7 --exact")])
 }
 
+test "the rounds show what each kind of liar got the nodes to hear" with scenarios {
+  honest = "55%,30%,15% 40%,45%,15% 45%,25%,30% 35%,35%,30%"
+  check_outputs([
+    ("two_rounds", "{one_stubborn} --tolerance 0.49"),
+    ("two_faced", "{honest} two-faced:0,0,1 --network steady --tolerance 1/2 --exact --exact"),
+    ("forger", "forger:1,0,0 {honest} --network jittery --seed 3 --tolerance 0.7"),
+  ])
+}
+
+test "a tolerance of 1 takes no rounds" with scenarios {
+  check_outputs([("no_rounds", "{four_proposals} silent:0,0,1 --tolerance 1")])
+}
+
+test "a long mix is marked where a node had room to shorten it" with scenarios {
+  long = "0.123456789012345678901,0,0.876543210987654321099"
+  check_outputs([
+    ("shortened", "1/2,1/2,0 0,1/3,2/3 {long} 2/3,0,1/3 silent:1,0,0 --tolerance 0.7 --exact"),
+  ])
+}
+
 test "every round is printed, in percentages by default" with scenarios {
   with_tool(() => {
     printed = run_command(one_stubborn).stdout
@@ -161,6 +181,7 @@ test "a current mix is kept one step from the plan, and changed at two or more" 
 test "a current mix that isn't backed is marked, with or without --exact" with scenarios {
   check_outputs([
     ("not_backed", "{one_steady_round} --plan 5% --current 35%,15%,50%"),
+    ("tiny_change", "{one_stubborn} --plan 1% --current 42.0001%,20.5%,37.4999%"),
     (
       "exact_not_backed",
       "55%,28%,17% 41%,36%,23% 41%,48%,11% 43%,27%,30% 36%,37%,27% "
@@ -257,6 +278,7 @@ test "--current is refused without --plan, or unless it's a mix with no liar's w
     with scenarios {
   with_tool(() => {
     expect run_command("{one_stubborn} --current 40%,22%,38%") == refusal("--current needs --plan")
+    expect run_command("{one_stubborn} --current 1,0") == refusal("--current needs --plan")
     expect run_command("{one_stubborn} --plan 1% --current 33%,33%,33%")
       == refusal("--current: the shares add up to 99/100, not 1")
     expect run_command("{one_stubborn} --plan 1% --current 1,0")
@@ -267,6 +289,21 @@ test "--current is refused without --plan, or unless it's a mix with no liar's w
     }
 
     expect run_command("--help").stdout.contains("--current MIX")
+  })
+}
+
+test "of several faults, a refusal names the first" with scenarios {
+  (arguments, named) = each(
+    ("1,0 --tolerance 0", "proposal 1: expected three shares"),
+    ("silent:1,0,0 forger:0,0,1 --tolerance 0", "at least 5 nodes"),
+    ("{four_proposals} silent:1,0,0 forger:0,0,1", "marked as liars"),
+    ("{one_stubborn} --tolerance 0", "--tolerance has to be above 0"),
+    ("{one_stubborn} --tolerance 1", "--plan needs at least one round"),
+    ("{one_stubborn}", "--plan has to be 1/K"),
+  )
+  with_tool(() => {
+    run = run_command("--current 1,0 --plan 3% {arguments}")
+    expect run.exit_code == 2 and run.stdout == "" and run.stderr.contains(named)
   })
 }
 
