@@ -1,20 +1,4 @@
-# Reads the program's rows, and works out polygons by other means than the program's.
-import re
-from fractions import Fraction
-
-
-def read_mixes(text):
-    return [tuple(map(Fraction, mix.split(", "))) for mix in re.findall(r"\((.*?)\)", text)]
-
-
-def rows(label, text):
-    """Returns the nodes that each such row names, and the mixes that follow them."""
-    found = re.findall(rf"^ +{label} ?([\d,]*) +(\(.*)", text, re.MULTILINE)
-    return [(read_nodes(nodes), read_mixes(mixes)) for nodes, mixes in found]
-
-
-def read_nodes(text):
-    return tuple(map(int, re.findall(r"\d+", text)))
+# Works out polygons by other means than the program's.
 
 
 def turn(a, b, c):

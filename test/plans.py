@@ -2,25 +2,16 @@
 # Works out the plan and its blends from the rules in README.md and NOTES.md, and compares what the
 # built program prints. The liars are silent or stubborn, so that every record is known.
 import collections
-import functools
 import itertools
 import math
-import os
 import random
 import statistics
-import subprocess
 import time
+from dataclasses import dataclass
 from fractions import Fraction
 
-from geometry import clip, hull, intersect, read_mixes, read_nodes, rows, turn
-
-
-def run(arguments):
-    return subprocess.check_output([os.environ["PROGRAM"], "--exact", *arguments], text=True)
-
-
-def written(mix):
-    return ",".join(map(str, mix))
+from geometry import clip, hull, intersect, turn
+from harness import draw_council, read_nodes, rows, run, written
 
 
 def shown(mix):
@@ -44,11 +35,10 @@ def in_steps(area, steps):
     return [mix for mix in mixes if intersect([mix], area)]
 
 
-@functools.cache
 def backed_area(proposals, omissions):
-    area = hull(mix for _, mix in proposals)
+    area = hull(mix for mix in proposals.values())
     for omitted in omissions:
-        area = intersect(area, hull(mix for node, mix in proposals if node not in omitted))
+        area = intersect(area, hull(mix for node, mix in proposals.items() if node not in omitted))
     return area
 
 
@@ -71,21 +61,14 @@ def nearest(area, aim):
     return best(corners, aim)
 
 
-@functools.cache
 def choose(area, aim, steps):
-    exact = nearest(list(area), aim)
+    exact = nearest(area, aim)
     allowed = gap(exact, aim) + Fraction(2, steps)
-    near = list(area)
+    near = area
     for at, wanted in enumerate(aim):
         near = clip(near, lambda point: allowed + (point[at] - wanted))
         near = clip(near, lambda point: allowed - (point[at] - wanted))
     return best(in_steps(near, steps) or [exact], aim)
-
-
-def fate(current, choice, area, steps):
-    if gap(current, choice) > Fraction(1, steps):
-        return "too far"
-    return "kept" if intersect([current], area) else "not backed"
 
 
 def change(current, plan):
@@ -110,56 +93,74 @@ def weights(mixes, plan):
     return [1]
 
 
-def expected_rows(first, last, size, liars, steps, current):
-    missing = [node for node in range(1, size + 1) if node not in first]
-    omissions = tuple(itertools.combinations(first, liars - len(missing)))
-    area = backed_area(tuple(first.items()), omissions)
-    aim = tuple(statistics.median(shares) for shares in zip(*last))
-    plan = choose(tuple(area), aim, steps)
-
-    for mix in dict.fromkeys(first.values()):
-        yield f"from {numbered(node for node in first if first[node] == mix)}", shown(mix)
-    if missing:
-        yield "missing", numbered(missing)
-    yield "backed area", " ".join(map(shown, area))
-    if current:
-        yield "current", shown(current) + ("" if intersect([current], area) else "  not backed")
-        outcome = fate(current, plan, area, steps)
-        fates[outcome] += 1
-        plan = current if outcome == "kept" else plan
-    yield "adopt", shown(plan) + ("" if in_steps([plan], steps) else "  not in steps")
-    if current:
-        yield "change", change(current, plan)
-    yield "off the aim by", str(gap(plan, aim))
-
-    sets = [nodes for count in (1, 2, 3) for nodes in itertools.combinations(first, count)]
-    blends = [nodes for nodes in sets if intersect([plan], hull(map(first.get, nodes)))]
-    taken = {next(nodes for nodes in blends if not set(nodes) & set(out)) for out in omissions}
-    for nodes in sorted(taken, key=blends.index):
-        portions = zip(weights([first[node] for node in nodes], plan), nodes)
-        yield "blend", " + ".join(f"{weight} of node {node}" for weight, node in portions)
+@dataclass
+class Model:
+    """What the nodes work out before they look at a current mix."""
+    steps: int
+    first: dict  # round 1's record
+    missing: list
+    omissions: list
+    area: list
+    aim: tuple
+    usual: tuple
 
 
-def check(rng, size, lies, whole, steps):
-    cuts = [sorted(rng.randint(0, whole) for _ in range(2)) for _ in range(size)]
-    plans = [tuple(Fraction(part, whole) for part in (a, b - a, whole - b)) for a, b in cuts]
-    prefixes = lies + [""] * (size - len(lies))
-    rng.shuffle(prefixes)
-    command = ["--liars", str(len(lies)), "--tolerance", rng.choice(["0.7", "0.5", "0.25"])]
-    command += ["--network", rng.choice(["steady", "jittery", "hostile"])]
-    command += [prefix + written(plan) for prefix, plan in zip(prefixes, plans)]
-
-    title, opening, *rounds, closing = run(command).split("\n\n")
-    first = {at + 1: plan for at, plan in enumerate(plans) if prefixes[at] != "silent:"}
+def model_of(council, rounds, steps):
+    """`rounds` has the text of each round, which shows the mixes that go into the last."""
+    first = {node: mix for node, mix in council.proposals.items() if council.lies[node] != "silent"}
     last = dict(first)
     for text in rounds[:-1]:
         for paragraph in text.split("  As ")[1:]:
             [(_, [mix])] = rows("new mix", paragraph)
             last.update((node, mix) for node in read_nodes(paragraph.splitlines()[0]))
 
+    missing = [node for node in council.proposals if node not in first]
+    omissions = list(itertools.combinations(first, council.liars - len(missing)))
+    area = backed_area(first, omissions)
+    aim = tuple(statistics.median(shares) for shares in zip(*last.values()))
+    return Model(steps, first, missing, omissions, area, aim, choose(area, aim, steps))
+
+
+def fate(model, current):
+    if gap(current, model.usual) > Fraction(1, model.steps):
+        return "too far"
+    return "kept" if intersect([current], model.area) else "not backed"
+
+
+def expected_rows(model, current):
+    first, area = model.first, model.area
+    plan = current if current and fate(model, current) == "kept" else model.usual
+
+    for mix in dict.fromkeys(first.values()):
+        yield f"from {numbered(node for node in first if first[node] == mix)}", shown(mix)
+    if model.missing:
+        yield "missing", numbered(model.missing)
+    yield "backed area", " ".join(map(shown, area))
+    if current:
+        yield "current", shown(current) + ("" if intersect([current], area) else "  not backed")
+    yield "adopt", shown(plan) + ("" if in_steps([plan], model.steps) else "  not in steps")
+    if current:
+        yield "change", change(current, plan)
+    yield "off the aim by", str(gap(plan, model.aim))
+
+    sets = [nodes for count in (1, 2, 3) for nodes in itertools.combinations(first, count)]
+    blends = [nodes for nodes in sets if intersect([plan], hull(map(first.get, nodes)))]
+    taken = {next(nodes for nodes in blends if not set(nodes) & set(out)) for out in model.omissions}
+    for nodes in sorted(taken, key=blends.index):
+        portions = zip(weights([first[node] for node in nodes], plan), nodes)
+        yield "blend", " + ".join(f"{weight} of node {node}" for weight, node in portions)
+
+
+def check(council, steps, rng, current_rng):
+    """Checks the usual plan and three current mixes near it, and returns those mixes' fates."""
+    command = ["--tolerance", rng.choice(["0.7", "0.5", "0.25"])]
+    command += ["--network", rng.choice(["steady", "jittery", "hostile"]), *council.arguments()]
+    title, opening, *rounds, closing = run(command).split("\n\n")
+    model = model_of(council, rounds, steps)
+
     command += ["--plan", f"1/{steps}"]
-    [(_, [usual])] = rows("adopt.*=", run(command))
-    for current in [None, *current_rng.choices(mixes_near(usual, steps), k=3)]:
+    currents = current_rng.choices(mixes_near(model.usual, steps), k=3)
+    for current in [None, *currents]:
         arguments = command + (["--current", written(current)] if current else [])
         *before, printed = run(arguments).split("\n\n")
         assert before == [title, opening, closing.rstrip("\n")], arguments
@@ -168,9 +169,25 @@ def check(rng, size, lies, whole, steps):
         heading, *lines = printed.splitlines()
         [adopted] = [line.split(" = ")[1] for line in lines if " = " in line]
         lines = [line[:18] + adopted if " = " in line else line for line in lines]
-        expected = expected_rows(first, last.values(), size, len(lies), steps, current)
+        expected = expected_rows(model, current)
         assert heading == f"Plan in steps of {Fraction(1, steps)}"
         assert lines == [f"  {label:15} {value}" for label, value in expected], arguments
+
+    return [fate(model, current) for current in currents]
+
+
+def check_drawn_councils(rng, current_rng):
+    fates = collections.Counter()
+
+    # Quarters often coincide or fall in line, and hundredths seldom do.
+    for whole, steps, liars in itertools.product([4, 100, 10**30], [1, 4, 7, 100, 10_000], range(3)):
+        lies = rng.choices(["silent", "stubborn", "stubborn", None], k=liars)
+        council = draw_council(rng, 4 * liars + rng.randint(1, 4), lies, whole)
+        fates.update(check(council, steps, rng, current_rng))
+
+    council = draw_council(rng, 13, ["stubborn", "stubborn", "silent"], 100)
+    fates.update(check(council, 10_000, rng, current_rng))
+    assert all(fates[outcome] >= 10 for outcome in ["kept", "too far", "not backed"]), fates
 
 
 def seconds(arguments):
@@ -179,20 +196,19 @@ def seconds(arguments):
     return time.monotonic() - start
 
 
-current_rng = random.Random(2)
-fates = collections.Counter()
+def check_finest_step(rng):
+    """Times it in an area that spans nearly every row, with fractions of 100 digits."""
+    corners = [(1, 0, 0), (0, 1, 0), (0, 0, 1), (1, 1, 0), (0, 1, 1)]
+    ratios = [[part * 10**100 + rng.randrange(10**97) for part in corner] for corner in corners]
+    wide = [written(Fraction(part, sum(ratio)) for part in ratio) for ratio in ratios]
+    wide += ["--liars", "0"]
+    assert seconds([*wide, "--plan", "1/10000"]) - seconds(wide) < 1
 
-# Quarters often coincide or fall in line, and hundredths seldom do.
-rng = random.Random(1)
-for whole, steps, liars in itertools.product([4, 100, 10**30], [1, 4, 7, 100, 10_000], range(3)):
-    lies = rng.choices(["silent:", "stubborn:", "stubborn:", ""], k=liars)
-    check(rng, 4 * liars + rng.randint(1, 4), lies, whole, steps)
-check(rng, 13, ["stubborn:", "stubborn:", "silent:"], 100, 10_000)
-assert all(fates[outcome] >= 10 for outcome in ["kept", "too far", "not backed"]), fates
 
-# The finest step, in an area that spans nearly every row, with fractions of 100 digits.
-corners = [(1, 0, 0), (0, 1, 0), (0, 0, 1), (1, 1, 0), (0, 1, 1)]
-ratios = [[part * 10**100 + rng.randrange(10**97) for part in corner] for corner in corners]
-wide = [written(Fraction(part, sum(ratio)) for part in ratio) for ratio in ratios]
-wide += ["--liars", "0"]
-assert seconds([*wide, "--plan", "1/10000"]) - seconds(wide) < 1
+def main():
+    rng = random.Random(1)
+    check_drawn_councils(rng, current_rng=random.Random(2))
+    check_finest_step(rng)
+
+
+main()

@@ -2,13 +2,12 @@
 # Works out every polygon that the built program prints, by other means than the program's, and
 # follows each honest node's mix from its proposal through the rounds to the final list.
 import itertools
-import os
 import random
 import re
-import subprocess
 from fractions import Fraction
 
-from geometry import clip, hull, intersect, read_mixes, read_nodes, rows
+from geometry import clip, hull, intersect
+from harness import draw_council, read_mixes, read_nodes, rows, run
 
 
 def spread(mixes):
@@ -48,20 +47,14 @@ def check_paragraph(text, liars, proposed, histories, leeway):
 def check(size, lies, network, whole, round_count=2):
     """Returns what the program printed."""
     tolerance = Fraction(7, 10) ** round_count
-    rng = random.Random(size)
-    cuts = [sorted(rng.randint(0, whole) for _ in range(2)) for _ in range(size)]
-    plans = [tuple(Fraction(part, whole) for part in (a, b - a, whole - b)) for a, b in cuts]
-    prefixes = [f"{lie}:" for lie in lies] + [""] * (size - len(lies))
-    rng.shuffle(prefixes)
-    command = [os.environ["PROGRAM"], "--exact", "--tolerance", str(tolerance), "--network", network]
-    command += ["--liars", str(len(lies))]
-    command += [prefix + ",".join(map(str, plan)) for prefix, plan in zip(prefixes, plans)]
-    printed = subprocess.check_output(command, text=True)
-    assert subprocess.check_output(command, text=True) == printed
+    council = draw_council(random.Random(size), size, lies, whole)
+    command = ["--tolerance", str(tolerance), "--network", network, *council.arguments()]
+    printed = run(command)
+    assert run(command) == printed
 
     _, opening, *rounds, closing = printed.split("\n\n")
-    mixes = {at + 1: plan for at, plan in enumerate(plans) if not prefixes[at]}
-    assert rows("node", opening) == [((at + 1,), [plan]) for at, plan in enumerate(plans)]
+    mixes = council.honest()
+    assert rows("node", opening) == [((node,), [mix]) for node, mix in council.proposals.items()]
     assert rows("honest polygon", opening) == [((), hull(mixes.values()))]
     assert len(rounds) == round_count
 
