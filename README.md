@@ -50,7 +50,7 @@ With one liar, 80 nodes take about 20 s.
 2. It waits until it's sure to share most of what it has heard with every honest node
    (src/exchange.stet).
 3. It intersects the polygons that are left by omitting each possible set of liars
-   (src/safe_area.stet).
+   (src/common_area.stet).
 4. It aims for a mix near the middle of that common area, and those aims are at most 69/100 as far
    apart as the honest nodes were (src/middle.stet).
 5. It moves there, unless the fractions have grown long. Then it moves to a shorter mix right beside

@@ -2,6 +2,7 @@
 part proofs/accepting, proofs/finishing, proofs/witnesses, proofs/converging
 
 import ./broadcast { Broadcast, Phase, accepts_if_all_echo, all_accept_or_none, is_settled }
+import ./common_area { Proposal, breaking }
 import ./counting { all_honest_pass, honest_overlap }
 import ./exchange { Report, covers, is_by_author, lists_quorum }
 import ./group { Group }
@@ -10,9 +11,8 @@ import ./mix { Mix, Source, all_meet, are_close }
 import ./network { Packet }
 import ./node { Message }
 import ./ratio { Ratio }
-import ./safe_area { Proposal, breaking }
+import ./roster { Roster }
 import ./shortening { shortening_keeps_pace }
-import ./transcript { Roster }
 import ./vector { Limit }
 
 // From each author in each round, the honest nodes have all accepted the same mix, or all none. If
@@ -55,7 +55,7 @@ spec fn views_agree(view: [Proposal], other: [Proposal], group: Group) -> Bool {
     }
 }
 
-// In each round and share, any two honest nodes' safe areas have ranges that overlap. This is the
+// In each round and share, any two honest nodes' common areas have ranges that overlap. This is the
 // one step toward agreeing that isn't proved. It follows from `act_alike` by Helly's theorem, so
 // long as the geometry finds the whole of each area.
 pub spec fn areas_overlap(roster: Roster) -> Bool {

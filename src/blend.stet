@@ -2,10 +2,10 @@
 part proofs/blend
 
 import big { Integer }
+import ./common_area { Proposal, lies_among, omitting }
 import ./fraction { Fraction }
 import ./mix { Mix, Source, part_of }
 import ./ratio { Ratio }
-import ./safe_area { Proposal, lies_among, omitting }
 import ./vector { Vector, determinant, volume }
 
 pub data Portion { proposal: Proposal, weight: Fraction }
@@ -41,7 +41,7 @@ pub spec fn Blend.avoids(self, is_liar: [Bool]) -> Bool {
 
 // For each way of omitting `doubt` of the proposals, takes the first blend of the rest that gives
 // the mix. Returns each of those once, in order: by fewest proposals, and then by their positions.
-// The mix has to be in the safe area.
+// The mix has to be in the common area.
 pub fn backing(mix: Mix, proposals: [Proposal], doubt: Size) -> List<Blend> {
   claim every blend in result { blend.gives(mix) and blend.draws_on(proposals) }
 

@@ -1,14 +1,14 @@
 // One node's part in one round's exchange of proposals.
 //
 // Waiting for a quorum of proposals isn't enough, since two nodes' quorums may overlap too little
-// for their safe areas to meet. So each node reports the first quorum that it accepts, and waits
+// for their common areas to meet. So each node reports the first quorum that it accepts, and waits
 // until it has accepted everything in a quorum of reports (Abraham, Amit and Dolev's witnesses).
 // Any two honest nodes then share an honest report, and so a whole quorum of proposals.
 import ./broadcast { Broadcast, Phase }
+import ./common_area { Proposal, breaking }
 import ./group { Group, NodeId }
 import ./mix { Mix }
 import ./pact { Pact }
-import ./safe_area { Proposal, breaking }
 
 // For each node, whether the reporter had accepted its proposal.
 pub type Report = List<Bool>

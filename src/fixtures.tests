@@ -1,7 +1,7 @@
 // Values that the tests of several modules share.
+import ./common_area { Proposal }
 import ./group { Group }
 import ./mix { Mix }
-import ./safe_area { Proposal }
 
 // Few enough that a test can try every mix in steps.
 pub type FewSteps = Int where 1 <= it <= 30

@@ -2,12 +2,12 @@
 // does, and changes what it sends.
 import random
 import ./broadcast { Phase }
+import ./common_area { Proposal }
 import ./exchange { Statement }
 import ./group { Group }
 import ./mix { Mix }
 import ./network { Packet }
 import ./node { Message }
-import ./safe_area { Proposal }
 
 pub table Lie | word: Str {
   silent      | "silent"     // sends nothing

@@ -12,7 +12,7 @@ import ./liar { Lie }
 import ./middle { rounds_needed, spread_after }
 import ./mix { Mix }
 import ./network { Delays }
-import ./report
+import ./printout
 import ./simulation { Council, Planner, ends_within_more }
 
 // Simulates planning nodes that agree on a water supply mix, though some of them may lie.
@@ -118,7 +118,7 @@ fn parse_current(text: Str, steps: Steps?) -> Mix {
 // It can't reach a clock, a file or fresh random numbers, so the same options print the same run.
 fn run(options: Options) uses Console {
   // Final mixes are never printed unless they're within the tolerance.
-  claim before report.closing(council, outcome) {
+  claim before printout.closing(council, outcome) {
     last parse_tolerance returned tolerance and council.ends_within(outcome, tolerance.value())
   }
 
@@ -127,13 +127,13 @@ fn run(options: Options) uses Console {
   rounds = rounds_needed(tolerance)
   steps: Steps? = if options.plan is some(step) { parse_steps(step, rounds) } else { none }
   current: Mix? = if options.current is some(text) { parse_current(text, steps) } else { none }
-  notation: report.Notation = if options.exact { :fractions } else { :percentages }
-  Console.print(report.opening(council, rounds, tolerance, notation))
+  notation: printout.Notation = if options.exact { :fractions } else { :percentages }
+  Console.print(printout.opening(council, rounds, tolerance, notation))
 
   outcome = council.run(rounds, options.network, options.seed)
   if steps is none {
     for round in 0..rounds {
-      Console.print(report.polygons(council, outcome, round, notation))
+      Console.print(printout.polygons(council, outcome, round, notation))
     }
   }
 
@@ -148,9 +148,9 @@ fn run(options: Options) uses Console {
     panic("the final mixes are within the tolerance")
   }
 
-  Console.print(report.closing(council, outcome))
+  Console.print(printout.closing(council, outcome))
   if steps is some(count) {
-    Console.print(report.adoption(council.adopted_plan(outcome, count, current), notation))
+    Console.print(printout.adoption(council.adopted_plan(outcome, count, current), notation))
   }
 }
 

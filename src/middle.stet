@@ -1,4 +1,4 @@
-// Where in its safe area a node moves, and how fast that brings the nodes together.
+// Where in its common area a node moves, and how fast that brings the nodes together.
 //
 // A node aims for a mix that's *central*: in each share, it's at least 31/100 of the way in from
 // both ends of the area's range. Two honest nodes' areas share a point and lie among the last

@@ -1,8 +1,8 @@
 import random
+import ./common_area { common_area }
 import ./fixtures { proposed, whole_triangle }
 import ./mix { spread }
 import ./plain_geometry { Spot, mixes_at }
-import ./safe_area { safe_area }
 import ./shortening { shortened }
 
 expect rounds_needed(Fraction.of(1, 1)) == 0
@@ -45,7 +45,7 @@ test "each round shrinks the spread, and the digits don't run away" {
   for round in 0..13 {
     proposals = proposed(honest + [random_mix(edit rng), random_mix(edit rng)])
     next = List.filled_by(7, missed => {
-      simple_middle(safe_area(proposals.filter(proposal => proposal.author != missed), 2))
+      simple_middle(common_area(proposals.filter(proposal => proposal.author != missed), 2))
     })
 
     expect not spread(next).exceeds(spread(honest).mul(Fraction.of(7, 10)))

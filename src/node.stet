@@ -1,6 +1,7 @@
 // The rules that an honest planning node follows. It knows nothing of time or of the network: it's
 // given one message at a time, with its true sender, and returns those to send to every node,
 // itself included.
+import ./common_area { Proposal, breaking, common_area }
 import ./exchange { Exchange, Statement }
 import ./grid { Steps }
 import ./group { Group, NodeId }
@@ -9,7 +10,6 @@ import ./mix { Mix, Source, all_meet }
 import ./pact { Pact }
 import ./plan { Plan, Record }
 import ./polygon { Polygon }
-import ./safe_area { Proposal, breaking, safe_area }
 import ./shortening { is_within_leeway, shortened }
 import ./vector { Limit }
 
@@ -204,7 +204,7 @@ fn Node.move(edit self, view: [Proposal]) {
     if (old self).has_met(limit) and breaking(view, limit) <= @group.liars { @has_met(limit) }
   }
 
-  area = safe_area(view, @group.liars)
+  area = common_area(view, @group.liars)
   middle = simple_middle(area)
   @mix = shortened(middle, @moves.map(move => move.mix) + [@start], @moves.size)
   @moves.push(Move { view: copy view, area, middle, mix: @mix })

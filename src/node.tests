@@ -31,7 +31,7 @@ fn two_camps_and_an_outlier() -> List<Mix> {
   [Mix.of(1, 0, 0), Mix.of(1, 0, 0), Mix.of(0, 1, 0), Mix.of(0, 1, 0), Mix.of(0, 0, 1)]
 }
 
-test "a node moves to the middle of its safe area, and proposes that next" {
+test "a node moves to the middle of its common area, and proposes that next" {
   var node = first_of_five(2)
   expect node.propose() == [opening(0, Mix.of(1, 0, 0))]
   expect node.play(0, two_camps_and_an_outlier()) == [opening(1, Mix.of(1, 1, 0))]

@@ -3,13 +3,13 @@
 import big { Integer }
 import ./aim { Aim }
 import ./blend { Blend, backing }
+import ./common_area { Proposal, breaking, lies_among, common_area }
 import ./fraction { Fraction }
 import ./grid { Steps }
 import ./group { NodeId }
 import ./mix { Mix, Source }
 import ./polygon { Polygon }
 import ./ratio { Ratio, equals_keeps_order }
-import ./safe_area { Proposal, breaking, lies_among, safe_area }
 import ./vector { Limit }
 
 // The mix that a node has accepted from each author in one round, even after moving on.
@@ -88,7 +88,7 @@ pub fn Plan.new(
 
   (proposals, missing) = roll_call(first)
   doubt = Size.of(liars - missing.size) else panic("only liars are missing")
-  area = safe_area(proposals, doubt)
+  area = common_area(proposals, doubt)
   aim = aim_of(last)
   choice = aim.choose(area, steps)
   mix = if current is some(in_force) and is_kept(in_force, choice, area, steps) {

@@ -1,8 +1,9 @@
 // Keeps a node's fractions from growing without end.
 //
-// A safe area can be a single point where two lines cross, with four times the digits of the mixes
-// that they run through. So no choice within the area can stop the digits from compounding. But a
-// node knows that the polygon of its own past mixes is safe too, which gives it room to round in.
+// A common area can be a single point where two lines cross, with four times the digits of the
+// mixes that they run through. So no choice within the area can stop the digits from compounding.
+// But a node knows that the polygon of its own past mixes is safe too, which gives it room to round
+// in.
 part proofs/shortening
 
 import big { Integer }

@@ -17,7 +17,7 @@ import ./node { Message, Node, all_keep }
 import ./pact { Pact }
 import ./plan { Plan, honest_entries_meet, only_liars_are_missing }
 import ./ratio { Ratio }
-import ./transcript { Roster, stays_matched, stays_sound }
+import ./roster { Roster, stays_matched, stays_sound }
 import ./vector { Limit }
 
 // A planner is honest if it has no lie.
@@ -120,7 +120,7 @@ pub fn Council.run(self, rounds: Size, delays: Delays, seed: Int) -> Outcome {
     if @is_honest(id) { node.moves.size == rounds }
   }
 
-  // If their safe areas overlap, each round brings them closer, as `rounds_needed` counts on.
+  // If their common areas overlap, each round brings them closer, as `rounds_needed` counts on.
   claim if areas_overlap(roster) {
     every done in 0..=rounds { are_within(roster, done, spread_after(done)) }
   }

@@ -1,4 +1,6 @@
-// The mixes that a node can trust, given that some of the proposals that it holds may be lies.
+// The mixes that a node can trust, given that some of the proposals that it holds may be lies. A
+// node finds a common area in each round. The plan's *backed area* is the common area of all the
+// proposals that were accepted in round 1.
 import ./group { NodeId }
 import ./mix { Mix, all_meet }
 import ./polygon { Polygon }
@@ -47,7 +49,7 @@ pub fn omitting(proposals: [Proposal], count: Size) -> List<List<Proposal>> {
 
 // Intersects the polygons that are left by omitting each possible set of liars. One of those sets
 // covers the real liars, so the answer is inside the polygon of the honest proposals.
-pub fn safe_area(proposals: [Proposal], liars: Size) -> Polygon {
+pub fn common_area(proposals: [Proposal], liars: Size) -> Polygon {
   require proposals.size > 3 * liars
 
   // It takes more proposals than there are liars to pull any part of the area past a limit.
@@ -65,7 +67,7 @@ pub fn safe_area(proposals: [Proposal], liars: Size) -> Polygon {
     }
 
     // Any three of the polygons share a proposal, so all of them share a point, by Helly's theorem.
-    area = area.intersect(polygon_of(kept)) else panic("the safe area is never empty")
+    area = area.intersect(polygon_of(kept)) else panic("the common area is never empty")
   }
 
   area

@@ -1,12 +1,12 @@
 // The text that describes a run. Nodes and rounds are numbered from 1 here.
 import ./blend { Blend }
+import ./common_area { Proposal, omitting, polygon_of }
 import ./fraction { Fraction }
 import ./group { NodeId }
 import ./mix { Mix, Source, spread }
 import ./node { Move }
 import ./plan { Plan }
 import ./polygon { Polygon }
-import ./safe_area { Proposal, omitting, polygon_of }
 import ./simulation { Council, Outcome }
 
 pub type Notation = percentages | fractions

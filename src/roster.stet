@@ -1,11 +1,11 @@
 // How what the honest nodes have said, what they've noted and what's in flight fit together, all
 // through a run. Nothing here runs, and a liar's node may be in any state.
 import ./broadcast { ready_has_cause }
+import ./common_area { Proposal }
 import ./counting { are_allowed }
 import ./group { Group }
 import ./network { Network, Packet }
 import ./node { Message, Node }
-import ./safe_area { Proposal }
 
 // The nodes of one run, and which of them lie.
 pub spec data Roster { nodes: List<Node>, is_liar: List<Bool>, group: Group, rounds: Int }
