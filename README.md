@@ -51,10 +51,10 @@ With one liar, 80 nodes take about 20 s.
    (src/exchange.stet).
 3. It intersects the polygons that are left by omitting each possible set of liars
    (src/common_area.stet).
-4. It aims for a mix near the middle of that common area, and those aims are at most 69/100 as far
+4. It picks a *middle* of that common area, and the nodes' middles are at most 69/100 as far
    apart as the honest nodes were (src/middle.stet).
 5. It moves there, unless the fractions have grown long. Then it moves to a shorter mix right beside
-   its aim, which is printed as `shortened` (src/shortening.stet).
+   its middle, which is printed as `shortened` (src/shortening.stet).
 
 ## One plan to adopt
 The final mixes differ a little, and rounding one by hand can leave the honest polygon. With
@@ -132,7 +132,7 @@ panic. N is the stated number of liars.
   an honest node they've accepted the mix that it really held.
 - In each round, any two honest nodes act on the same proposals from all but at most N of the nodes,
   and never on different mixes from one node.
-- A node aims at least 31/100 of the way in from both ends of its common area, in each share.
+- A node's middle is at least 31/100 of the way in from both ends of its common area, in each share.
 - **If** any two honest nodes' common areas overlap in each round, then after r rounds their mixes
   differ by at most (7/10)^r in any share, and the final mixes are within the tolerance. That they
   overlap is only tested.

@@ -42,7 +42,7 @@ pub spec fn Blend.avoids(self, is_liar: [Bool]) -> Bool {
 // For each way of omitting `doubt` of the proposals, takes the first blend of the rest that gives
 // the mix. Returns each of those once, in order: by fewest proposals, and then by their positions.
 // The mix has to be in the common area.
-pub fn backing(mix: Mix, proposals: [Proposal], doubt: Size) -> List<Blend> {
+pub fn blends_for(mix: Mix, proposals: [Proposal], doubt: Size) -> List<Blend> {
   claim every blend in result { blend.gives(mix) and blend.draws_on(proposals) }
 
   // Whoever lied, if they're no more than the doubt, one blend does without them.
@@ -52,31 +52,31 @@ pub fn backing(mix: Mix, proposals: [Proposal], doubt: Size) -> List<Blend> {
     }
   }
 
-  // `unbacked` has what's left by each omitted set that has no blend yet.
-  var unbacked = omitting(proposals, doubt), taken = List<Blend>()
+  // `unsettled` has what's left by each omitted set that has no blend yet.
+  var unsettled = omitting(proposals, doubt), taken = List<Blend>()
   for_each_choice(proposals, chosen => {
     invariant every is_liar: List<Bool> {
       if lies_among(proposals, is_liar) <= doubt <= proposals.size {
         (any blend in taken { blend.avoids(is_liar) })
-          or any kept in unbacked { lies_among(kept, is_liar) == 0 }
+          or any kept in unsettled { lies_among(kept, is_liar) == 0 }
       }
     }
 
-    if unbacked.any(kept => has_all(kept, chosen)) and Blend.of(chosen, mix) is some(blend) {
+    if unsettled.any(kept => has_all(kept, chosen)) and Blend.of(chosen, mix) is some(blend) {
       // The blend stands in for each of the sets that it settles.
       prove every is_liar: List<Bool> {
-        every kept in unbacked {
+        every kept in unsettled {
           if has_all(kept, chosen) and lies_among(kept, is_liar) == 0 { blend.avoids(is_liar) }
         }
       }
 
-      unbacked.retain(kept => not has_all(kept, chosen))
+      unsettled.retain(kept => not has_all(kept, chosen))
       taken.push(blend)
     }
   })
 
   // A point in a polygon is a blend of three corners or fewer, by Carathéodory's theorem.
-  if not unbacked.is_empty() { panic("each polygon holds the mix") }
+  if not unsettled.is_empty() { panic("each polygon holds the mix") }
   taken
 }
 

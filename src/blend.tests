@@ -5,7 +5,7 @@ import ./plain_geometry { Spot, all_spots, depth, mixes_at }
 fn Blend.authors(self) -> List<Int> { @portions.map(portion => Int(portion.proposal.author)) }
 
 fn described(mix: Mix, mixes: [Mix], doubt: Size) -> List<Text> {
-  backing(mix, proposed(mixes), doubt)
+  blends_for(mix, proposed(mixes), doubt)
     .map(blend => blend.portions.map(part => "{part.weight} of {part.proposal.author}").join(" + "))
 }
 
@@ -56,7 +56,7 @@ fn subsets(size: Size) -> List<List<Int>> {
 }
 
 // The first set whose polygon holds the point can't spare a node, so all its weights are above 0.
-fn plain_backing(point: Spot, spots: [Spot], doubt: Size) -> List<List<Int>> {
+fn plain_blends(point: Spot, spots: [Spot], doubt: Size) -> List<List<Int>> {
   sets = subsets(spots.size)
   holding = sets.filter(set => set.size <= 3 and depth(point, set.map(id => spots[id])) > 0)
   taken = sets
@@ -74,7 +74,7 @@ test "the blends give the mix, and are the first that avoid each omitted set" (
   if backed.is_empty() { return }
 
   point = backed[pick % backed.size]
-  blends = backing(point.mix(), proposed(mixes_at(spots)), doubt)
+  blends = blends_for(point.mix(), proposed(mixes_at(spots)), doubt)
   for blend in blends { blend.check(point.mix()) }
-  expect blends.map(blend => blend.authors()) == plain_backing(point, spots, doubt)
+  expect blends.map(blend => blend.authors()) == plain_blends(point, spots, doubt)
 }

@@ -1,9 +1,9 @@
 // Where in its common area a node moves, and how fast that brings the nodes together.
 //
-// A node aims for a mix that's *central*: in each share, it's at least 31/100 of the way in from
+// A node's *middle* is a mix that's central: in each share, it's at least 31/100 of the way in from
 // both ends of the area's range. Two honest nodes' areas share a point and lie among the last
-// round's honest mixes, so their aims leave at most 69/100 of the spread. The rounds are counted at
-// 7/10, which leaves room to shorten the mixes.
+// round's honest mixes, so their middles leave at most 69/100 of the spread. The rounds are counted
+// at 7/10, which leaves room to shorten the mixes.
 part proofs/middle, proofs/shrinking
 
 import big { Integer }

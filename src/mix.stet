@@ -85,7 +85,7 @@ pub fn Mix.rounded(self, steps: Integer) -> Mix? {
 }
 
 // Reads three shares, as in 1/2,0.3,20%. It never rescales them, since a total that isn't one is
-// more likely a typing mistake than a plan.
+// more likely a typing mistake than what was meant.
 pub fn Mix.parse(text: Str) -> Mix {
   [first, second, third] = text.split(',').list() else fail MixError.not_three_shares
   (parts, whole) = over_one_denominator(parse_share(first), parse_share(second), parse_share(third))

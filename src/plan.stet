@@ -2,7 +2,7 @@
 // accepted the same proposals, so they work out the same plan without another message.
 import big { Integer }
 import ./aim { Aim }
-import ./blend { Blend, backing }
+import ./blend { Blend, blends_for }
 import ./common_area { Proposal, breaking, lies_among, common_area }
 import ./fraction { Fraction }
 import ./grid { Steps }
@@ -97,7 +97,7 @@ pub fn Plan.new(
     choice
   }
 
-  blends = backing(mix, proposals, doubt)
+  blends = blends_for(mix, proposals, doubt)
   Plan { steps, proposals, missing, area, current, mix, gap: aim.gap(mix), blends }
 }
 

@@ -48,7 +48,7 @@ test "a current mix within one step is kept, with its own gap and blends" {
   plan = plan_in_square(Mix.of(30, 30, 40), current)
   expect plan.mix == current and plan.is_in_steps() == is_in_steps
   expect plan.gap == Fraction.of(percent_off, 100)
-  expect plan.blends == backing(current, plan.proposals, 0)
+  expect plan.blends == blends_for(current, plan.proposals, 0)
 }
 
 test "a current mix that's over a step away in any one share isn't kept" {

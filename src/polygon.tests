@@ -12,8 +12,8 @@ test "a polygon can be a segment or a point" {
 }
 
 test "a mix can be within each share's range and still outside the polygon" {
-  plans = Polygon.around([Mix.of(4, 1, 1), Mix.of(1, 4, 1), Mix.of(3, 0, 3)])
-  expect not plans.contains(Mix.of(1, 2, 3))
+  polygon = Polygon.around([Mix.of(4, 1, 1), Mix.of(1, 4, 1), Mix.of(3, 0, 3)])
+  expect not polygon.contains(Mix.of(1, 2, 3))
 }
 
 test "a hair's width decides" {

@@ -34,17 +34,18 @@ pub spec fn Roster.notes_are_true(self) -> Bool {
 }
 
 // An honest node is only ready for a mix once one of them has had a quorum of echoes for it.
-pub spec fn Roster.readies_are_backed(self) -> Bool {
+pub spec fn Roster.readies_follow_quorums(self) -> Bool {
   every id, node in @nodes {
     every message: Message {
       if @trusts(id) and node.has_said(message) and message.statement is :relay(:ready, proposal) {
-        @has_backing(message.round, proposal)
+        @reached_quorum(message.round, proposal)
       }
     }
   }
 }
 
-pub spec fn Roster.has_backing(self, round: Int, proposal: Proposal) -> Bool {
+// An honest node has had a quorum of echoes for the proposal.
+pub spec fn Roster.reached_quorum(self, round: Int, proposal: Proposal) -> Bool {
   any id, node in @nodes { @trusts(id) and node.has_echo_quorum(round, proposal) }
 }
 
@@ -61,7 +62,7 @@ pub spec fn Roster.is_genuine(self, packet: Packet) -> Bool {
 }
 
 pub spec fn Roster.is_sound(self) -> Bool {
-  @is_seated() and @notes_are_true() and @readies_are_backed()
+  @is_seated() and @notes_are_true() and @readies_follow_quorums()
 }
 
 // The network holds every packet that's owed, and none that an honest node didn't send.
@@ -101,16 +102,16 @@ pub proof fn stays_sound(before: Roster, after: Roster, packet: Packet, replies:
       if after.trusts(id)
           and node.has_said(message)
           and message.statement is :relay(:ready, proposal) {
-        after.has_backing(message.round, proposal)
+        after.reached_quorum(message.round, proposal)
       }
     }
   } by {
-    new_ready_is_backed(before, after, packet, replies, id, message)
+    new_ready_follows_quorum(before, after, packet, replies, id, message)
   }
 }
 
 // A node that's ready without a quorum of its own follows an honest one that was ready earlier.
-proof fn new_ready_is_backed(
+proof fn new_ready_follows_quorum(
   before: Roster,
   after: Roster,
   packet: Packet,
@@ -122,7 +123,7 @@ proof fn new_ready_is_backed(
   claim if after.trusts(id)
       and after.nodes[id].has_said(message)
       and message.statement is :relay(:ready, proposal) {
-    after.has_backing(message.round, proposal)
+    after.reached_quorum(message.round, proposal)
   }
 
   if after.trusts(id)
@@ -142,7 +143,7 @@ proof fn new_ready_is_backed(
         before.trusts(voter) and earlier.has_said(message)
       }
 
-      prove before.has_backing(message.round, proposal)
+      prove before.reached_quorum(message.round, proposal)
     }
   }
 }

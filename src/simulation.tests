@@ -6,16 +6,16 @@ import ./polygon { Polygon }
 
 fn honest(mixes: [Mix]) -> List<Planner> { mixes.map(mix => Planner { mix }) }
 
-fn four_plans() -> List<Planner> {
+fn four_planners() -> List<Planner> {
   honest([Mix.of(6, 3, 1), Mix.of(2, 6, 2), Mix.of(3, 2, 5), Mix.of(5, 1, 4)])
 }
 
 fn liar(lie: Lie) -> Planner { Planner { mix: Mix.of(0, 0, 1), lie } }
 
 test "a council is refused if it's too small, or has more liars than stated" {
-  expect Council(four_plans(), 1) fails :too_few_nodes
+  expect Council(four_planners(), 1) fails :too_few_nodes
   expect Council([], 0) fails :too_few_nodes
-  expect Council(four_plans() + [liar(:silent), liar(:forger)], 1) fails :too_many_liars
+  expect Council(four_planners() + [liar(:silent), liar(:forger)], 1) fails :too_many_liars
 }
 
 // Runs the council, checks the rules in NOTES.md at each round, and returns the last honest mixes.
@@ -104,12 +104,12 @@ test "the rules hold with two liars" (
 }
 
 test "every kind of liar on every network, to a millionth" {
-  council = Council(four_plans() + [liar(each(Lie.all))], 1)
+  council = Council(four_planners() + [liar(each(Lie.all))], 1)
   _ = checked_run(council, Fraction.of(1, 1_000_000), each(Delays.all), 1)
 }
 
 test "a hostile network keeps the nodes apart for a while" {
-  council = Council(four_plans() + [liar(:stubborn)], 1)
+  council = Council(four_planners() + [liar(:stubborn)], 1)
   expect any seed in 0..4 {
     spread(checked_run(council, Fraction.of(1, 10), :hostile, seed)).exceeds(Fraction.of(0, 1))
   }
@@ -127,16 +127,16 @@ test "each kind of liar acts its part in a run" {
   ]
 
   for (lie, heard) in cases {
-    moves = Council(four_plans() + [liar(lie)], 1).run(3, :steady, 1).nodes[0].moves
+    moves = Council(four_planners() + [liar(lie)], 1).run(3, :steady, 1).nodes[0].moves
     expect moves.map(move => move.view.first_where(proposal => proposal.author == 4)?.mix) == heard
   }
 
   // Five honest nodes send 300 messages a round, and a forger adds its own.
-  expect Council(four_plans() + [liar(:forger)], 1).run(3, :steady, 1).messages > 900
+  expect Council(four_planners() + [liar(:forger)], 1).run(3, :steady, 1).messages > 900
 }
 
 test "each kind of network delays a run in its own way" {
-  council = Council(four_plans() + [liar(:stubborn)], 1)
+  council = Council(four_planners() + [liar(:stubborn)], 1)
   expect council.run(1, :steady, 1).elapsed_ms == 40
   expect 1000 < council.run(1, :hostile, 1).elapsed_ms < 1050
   expect council.run(1, :jittery, 1).elapsed_ms > 1050
@@ -148,13 +148,13 @@ test "nodes that already agree can't be moved" (lie: Lie, delays: Delays, seed: 
   expect checked_run(council, Fraction.of(1, 2), delays, seed) == agreed
 }
 
-test "if no honest plan uses desalination, no final mix does" (
+test "if no honest proposal uses desalination, no final mix does" (
   lie: Lie,
   delays: Delays,
   seed: Int,
 ) {
-  plans = honest([Mix.of(1, 0, 0), Mix.of(0, 1, 0), Mix.of(1, 2, 0), Mix.of(6, 1, 0)])
-  for mix in checked_run(Council(plans + [liar(lie)], 1), Fraction.of(1, 2), delays, seed) {
+  planners = honest([Mix.of(1, 0, 0), Mix.of(0, 1, 0), Mix.of(1, 2, 0), Mix.of(6, 1, 0)])
+  for mix in checked_run(Council(planners + [liar(lie)], 1), Fraction.of(1, 2), delays, seed) {
     expect mix.share(:desalination) == Fraction.of(0, 1)
   }
 }
@@ -169,13 +169,13 @@ test "with no liar and one round, the order and the seed don't move the plan" (
     == usual.adopted_plan(usual.run(1, :steady, 1), 50, none).mix
 }
 
-test "a lone node with no liars keeps its plan" {
-  plan = [Mix.of(1, 2, 4)]
-  expect checked_run(Council(honest(plan), 0), Fraction.of(1, 100), each(Delays.all), 1) == plan
+test "a lone node with no liars keeps its proposal" {
+  mixes = [Mix.of(1, 2, 4)]
+  expect checked_run(Council(honest(mixes), 0), Fraction.of(1, 100), each(Delays.all), 1) == mixes
 }
 
 test "a run that's cut short hasn't agreed, and the liar's node doesn't count" {
-  council = Council(four_plans() + [liar(:stubborn)], 1)
+  council = Council(four_planners() + [liar(:stubborn)], 1)
   outcome = council.run(0, :steady, 1)
   expect council.has_agreed(outcome, Fraction.of(1, 2))
   expect not council.has_agreed(outcome, Fraction.of(499, 1000))

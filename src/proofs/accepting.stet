@@ -102,7 +102,7 @@ proof fn broadcast_is_settled(roster: Roster, round: Size, author: Size) {
     }
   } by {
     prove roster.nodes[id].has_said(relay(round, author, :ready, mix))
-    prove roster.has_backing(round, Proposal { author, mix })
+    prove roster.reached_quorum(round, Proposal { author, mix })
   }
 }
 

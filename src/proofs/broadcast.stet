@@ -41,12 +41,12 @@ pub proof fn all_accept_or_none(
   claim any id, part in parts { not is_liar[id] and part.has_said(:echo, mix) }
 
   one_is_honest(is_liar, parts[one].readies, cast => cast == mix)
-  backing_has_honest_echo(parts, is_liar, group, mix)
+  quorum_has_honest_echo(parts, is_liar, group, mix)
   prove every id, part in parts {
     if not is_liar[id] { part.ready_for == mix }
   } by {
     if part.ready_for is some(own) {
-      only_one_has_backing(parts, is_liar, group, own, mix)
+      only_one_reaches_quorum(parts, is_liar, group, own, mix)
     } else {
       prove every voter, lies in is_liar {
         lies or parts[one].readies[voter] != mix or part.readies[voter] == mix
@@ -84,7 +84,7 @@ pub proof fn accepts_if_all_echo(
     if not is_liar[id] { part.ready_for == mix }
   } by {
     if part.ready_for is some(own) {
-      backing_has_honest_echo(parts, is_liar, group, own)
+      quorum_has_honest_echo(parts, is_liar, group, own)
     } else {
       all_honest_pass(is_liar, part.echoes, cast => cast == mix)
     }
@@ -112,12 +112,13 @@ proof fn accepts_if_all_are_ready(
   }
 }
 
-spec fn has_backing(parts: [Broadcast], is_liar: [Bool], mix: Mix) -> Bool {
+// An honest node has had a quorum of echoes for the mix.
+spec fn reached_quorum(parts: [Broadcast], is_liar: [Bool], mix: Mix) -> Bool {
   any id, part in parts { is_liar.get(id) == false and part.has_echo_quorum(mix) }
 }
 
 // Two quorums share an honest node, which echoes only one mix.
-proof fn only_one_has_backing(
+proof fn only_one_reaches_quorum(
   parts: [Broadcast],
   is_liar: [Bool],
   group: Group,
@@ -125,8 +126,8 @@ proof fn only_one_has_backing(
   other: Mix,
 ) {
   require is_settled(parts, is_liar, group),
-    has_backing(parts, is_liar, mix),
-    has_backing(parts, is_liar, other)
+    reached_quorum(parts, is_liar, mix),
+    reached_quorum(parts, is_liar, other)
   claim mix == other
 
   prove every a, first in parts {
@@ -150,8 +151,8 @@ proof fn only_one_has_backing(
   }
 }
 
-proof fn backing_has_honest_echo(parts: [Broadcast], is_liar: [Bool], group: Group, mix: Mix) {
-  require is_settled(parts, is_liar, group), has_backing(parts, is_liar, mix)
+proof fn quorum_has_honest_echo(parts: [Broadcast], is_liar: [Bool], group: Group, mix: Mix) {
+  require is_settled(parts, is_liar, group), reached_quorum(parts, is_liar, mix)
   claim any id, part in parts { not is_liar[id] and part.has_said(:echo, mix) }
 
   prove every a, first in parts {

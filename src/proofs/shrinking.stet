@@ -1,4 +1,4 @@
-// Why the mixes that the nodes aim for leave at most 69/100 of the spread.
+// Why the nodes' middles leave at most 69/100 of the spread.
 part of middle
 
 // Two nodes that move fairly, in areas that overlap, end at most 69/100 as far apart as the last
@@ -128,30 +128,30 @@ proof fn ranges_pull_together(
   claim share.minus(other).at_most(gap.times(Ratio { above: 69, below: 100 }))
 
   // Each share is held 31/100 of the way toward the overlap, where those 31/100 cancel out.
-  (most, least) = (blend(high, low), blend(other_low, other_high))
-  prove share.at_most(most) by { between_blends(share, low, high) }
-  prove least.at_most(other) by { between_blends(other, other_low, other_high) }
+  (most, least) = (inner_end(high, low), inner_end(other_low, other_high))
+  prove share.at_most(most) by { between_inner_ends(share, low, high) }
+  prove least.at_most(other) by { between_inner_ends(other, other_low, other_high) }
   minus_keeps_order(share, other, most, least)
-  blends_differ(high, low, other_low, other_high)
+  inner_ends_differ(high, low, other_low, other_high)
   part = Ratio { above: 69, below: 100 }
   times_keeps_order(high.minus(other_low), gap, part)
   chain(share.minus(other), most.minus(least), high.minus(other_low).times(part))
   chain(share.minus(other), high.minus(other_low).times(part), gap.times(part))
 }
 
-// 69/100 of `near` and 31/100 of `far`.
-spec fn blend(near: Ratio, far: Ratio) -> Ratio {
+// One end of a range, moved 31/100 of the way toward the other.
+spec fn inner_end(near: Ratio, far: Ratio) -> Ratio {
   Ratio {
     above: 69 * near.above * far.below + 31 * far.above * near.below,
     below: 100 * near.below * far.below,
   }
 }
 
-proof fn between_blends(share: Ratio, low: Ratio, high: Ratio) {
+proof fn between_inner_ends(share: Ratio, low: Ratio, high: Ratio) {
   require is_well_inside(share, low, high)
-  claim blend(low, high).at_most(share) and share.at_most(blend(high, low))
+  claim inner_end(low, high).at_most(share) and share.at_most(inner_end(high, low))
 
-  (most, least) = (blend(high, low), blend(low, high))
+  (most, least) = (inner_end(high, low), inner_end(low, high))
   gap = high.minus(low).times(Ratio { above: 31, below: 100 })
   (over, under) = (high.minus(share), share.minus(low))
   prove over.above * gap.below - gap.above * over.below
@@ -160,10 +160,10 @@ proof fn between_blends(share: Ratio, low: Ratio, high: Ratio) {
     == low.below * (share.above * least.below - least.above * share.below)
 }
 
-proof fn blends_differ(a: Ratio, small: Ratio, b: Ratio, large: Ratio) {
+proof fn inner_ends_differ(a: Ratio, small: Ratio, b: Ratio, large: Ratio) {
   require small.at_most(large)
-  claim blend(a, small)
-    .minus(blend(b, large))
+  claim inner_end(a, small)
+    .minus(inner_end(b, large))
     .at_most(a.minus(b).times(Ratio { above: 69, below: 100 }))
 }
 
