@@ -7,7 +7,7 @@ import ./counting { all_honest_pass, honest_overlap }
 import ./exchange { Report, covers, is_by_author, lists_quorum }
 import ./group { Group }
 import ./middle { is_fair_move, reaches_down_to, round_shrinks_gap, spread_after }
-import ./mix { Mix, Source, all_meet, are_close }
+import ./mix { Mix, Source, all_meet }
 import ./network { Packet }
 import ./node { Message }
 import ./ratio { Ratio }

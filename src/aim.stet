@@ -5,10 +5,10 @@ part proofs/aim
 import big { Integer }
 import ./fraction { Fraction }
 import ./grid { Row, Steps, quotient, rows_in }
-import ./mix { Mix, Source, all_meet, over_one_denominator, part_of }
+import ./mix { Mix, Source, all_meet, part_of }
 import ./polygon { Polygon }
 import ./ratio { Ratio, chain, plus_keeps_order }
-import ./vector { Limit, Vector }
+import ./vector { Limit, Vector, over_one_denominator }
 
 // Each share is its part over `whole`, so that gaps can be compared without reducing a fraction.
 pub type Aim { parts: Vector, whole: Integer }

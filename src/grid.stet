@@ -1,8 +1,9 @@
 // The mixes whose shares are whole numbers of steps. There can be 50 million of them, so they're
 // handled a row at a time.
 import big { Integer }
-import ./mix { Mix, Range, Source }
+import ./mix { Mix, Source }
 import ./polygon { Polygon }
+import ./spread { Range }
 import ./vector { Vector }
 
 // How many steps there are in 1.

@@ -8,9 +8,10 @@ part proofs/middle, proofs/shrinking
 
 import big { Integer }
 import ./fraction { Fraction }
-import ./mix { Mix, Range, Source, all_meet, are_close, part_of }
+import ./mix { Mix, Source, all_meet, part_of, with_equal_sums }
 import ./polygon { Polygon }
 import ./ratio { Ratio, chain, minus_keeps_order, times_keeps_order }
+import ./spread { Range, are_close }
 import ./vector { Limit, Vector }
 
 const margin = Fraction.of(31, 100)
@@ -176,37 +177,6 @@ fn exact_middle(corners: [Mix]) -> Mix {
   }
 
   mix
-}
-
-// Puts the mixes over a common denominator.
-pub fn with_equal_sums(mixes: [Mix]) -> List<Vector> {
-  claim result.size == mixes.size
-  claim every point in result { point.total() == result[0].total() }
-  claim every at, mix in mixes { mix.has_ratio(result[at]) }
-  claim every limit: Limit {
-    if all_meet(mixes, limit) {
-      every point in result { point.slack(limit) >= 0 }
-    }
-  }
-
-  var points = List<Vector>(), sum = Integer.from_int(1)
-  for at, mix in mixes {
-    invariant points.size == at and every done in 0..at { mixes[done].has_ratio(points[done]) }
-    invariant sum.value() > 0 and every point in points { point.total() == sum.value() }
-
-    factor = mix.parts.sum()
-    spec unscaled = points
-    points = points.map(point => point.scale(factor))
-    prove every done in 0..at { mixes[done].has_ratio(points[done]) } by {
-      scaling_keeps_ratio(mixes[done], unscaled[done], points[done], factor.value())
-    }
-
-    points.push(mix.parts.scale(sum))
-    proof scaling_keeps_ratio(mix, mix.parts, points[at], sum.value())
-    sum = sum.mul(factor)
-  }
-
-  points
 }
 
 fn sum_of_extremes(numbers: [Integer]) -> Integer {

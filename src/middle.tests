@@ -1,9 +1,9 @@
 import random
 import ./common_area { common_area }
 import ./fixtures { proposed, whole_triangle }
-import ./mix { spread }
 import ./plain_geometry { Spot, mixes_at }
 import ./shortening { shortened }
+import ./spread { spread }
 
 expect rounds_needed(Fraction.of(1, 1)) == 0
 expect rounds_needed(Fraction.of(49, 100)) == 2

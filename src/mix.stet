@@ -1,8 +1,10 @@
 // A water supply mix: the shares of reservoirs, groundwater and desalination.
+part proofs/mix
+
 import big { Integer }
 import ./fraction { Fraction, divide_exactly, gcd }
 import ./ratio { Ratio, minus_keeps_order }
-import ./vector { Limit, Vector }
+import ./vector { Limit, Vector, over_one_denominator }
 
 pub type Source = reservoirs | groundwater | desalination
 
@@ -40,13 +42,6 @@ pub spec fn part_of(parts: Vector, source: Source) -> Int {
 pub spec fn Mix.has_ratio(self, parts: Vector) -> Bool {
   parts.total() > 0 and every source: Source {
     @takes(source).equals(Ratio { above: part_of(parts, source), below: parts.total() })
-  }
-}
-
-// No two of the mixes differ by more than `gap` in their share of the source.
-pub spec fn are_close(mixes: [Mix], source: Source, gap: Ratio) -> Bool {
-  every a in mixes {
-    every b in mixes { a.takes(source).minus(b.takes(source)).at_most(gap) }
   }
 }
 
@@ -93,17 +88,6 @@ pub fn Mix.parse(text: Str) -> Mix {
   Mix.of_ratio(parts)
 }
 
-// Returns the three numerators, and their denominator.
-pub fn over_one_denominator(a: Fraction, b: Fraction, c: Fraction) -> (Vector, Integer) {
-  parts = Vector {
-    x: a.numerator.mul(b.denominator).mul(c.denominator),
-    y: b.numerator.mul(a.denominator).mul(c.denominator),
-    z: c.numerator.mul(a.denominator).mul(b.denominator),
-  }
-
-  (parts, a.denominator.mul(b.denominator).mul(c.denominator))
-}
-
 fn parse_share(text: Str) -> Fraction { Fraction.parse(text.trim()) else fail MixError.not_a_share }
 
 pub fn Mix.share(self, source: Source) -> Fraction {
@@ -119,26 +103,6 @@ fn Mix.shares(self) -> [Fraction; 3] {
   shares = [@share(:reservoirs), @share(:groundwater), @share(:desalination)]
   proof parts_make_whole(self, shares[0], shares[1], shares[2])
   shares
-}
-
-proof fn parts_make_whole(mix: Mix, first: Fraction, second: Fraction, third: Fraction) {
-  require first.numerator.value() * mix.parts.total()
-    == mix.parts.x.value() * first.denominator.value()
-  require second.numerator.value() * mix.parts.total()
-    == mix.parts.y.value() * second.denominator.value()
-  require third.numerator.value() * mix.parts.total()
-    == mix.parts.z.value() * third.denominator.value()
-  claim is_whole(first, second, third)
-
-  (a, b, c) = (first.numerator.value(), second.numerator.value(), third.numerator.value())
-  (p, q, r) = (first.denominator.value(), second.denominator.value(), third.denominator.value())
-  total = mix.parts.total()
-
-  // Puts each share over the common denominator, so that the three equations can be added.
-  big.multiply_both_sides(q * r, a * total, mix.parts.x.value() * p)
-  big.multiply_both_sides(p * r, b * total, mix.parts.y.value() * q)
-  big.multiply_both_sides(p * q, c * total, mix.parts.z.value() * r)
-  prove (a * q * r + b * p * r + c * p * q) * total == p * q * r * total
 }
 
 spec fn is_whole(first: Fraction, second: Fraction, third: Fraction) -> Bool {
@@ -186,88 +150,33 @@ pub Mix is Shown {
   fn text(self) -> Text { "({@shares().map(share => "{share}").join(", ")})" }
 }
 
-// The least and the most that some mixes take from one source.
-pub data Range { low: Fraction, high: Fraction }
+// Puts the mixes over a common denominator.
+pub fn with_equal_sums(mixes: [Mix]) -> List<Vector> {
+  claim result.size == mixes.size
+  claim every point in result { point.total() == result[0].total() }
+  claim every at, mix in mixes { mix.has_ratio(result[at]) }
+  claim every limit: Limit {
+    if all_meet(mixes, limit) {
+      every point in result { point.slack(limit) >= 0 }
+    }
+  }
 
-pub spec fn Range.holds(self, share: Ratio) -> Bool {
-  @low.value().at_most(share) and share.at_most(@high.value())
-}
-
-pub fn Range.of(mixes: [Mix], source: Source) -> Range {
-  require mixes.size > 0
-  claim every mix in mixes { result.holds(mix.takes(source)) }
-  claim any mix in mixes { result.low.value().equals(mix.takes(source)) }
-  claim any mix in mixes { result.high.value().equals(mix.takes(source)) }
-
-  var low = mixes[0], high = mixes[0]
+  var points = List<Vector>(), sum = Integer.from_int(1)
   for at, mix in mixes {
-    invariant mixes.has(low) and mixes.has(high)
-    invariant every seen in mixes[..at] {
-      low.takes(source).at_most(seen.takes(source))
-        and seen.takes(source).at_most(high.takes(source))
+    invariant points.size == at and every done in 0..at { mixes[done].has_ratio(points[done]) }
+    invariant sum.value() > 0 and every point in points { point.total() == sum.value() }
+
+    factor = mix.parts.sum()
+    spec unscaled = points
+    points = points.map(point => point.scale(factor))
+    prove every done in 0..at { mixes[done].has_ratio(points[done]) } by {
+      scaling_keeps_ratio(mixes[done], unscaled[done], points[done], factor.value())
     }
 
-    if mix.compare(low, source) < 0 { low = mix }
-    if mix.compare(high, source) > 0 { high = mix }
+    points.push(mix.parts.scale(sum))
+    proof scaling_keeps_ratio(mix, mix.parts, points[at], sum.value())
+    sum = sum.mul(factor)
   }
 
-  Range { low: low.share(source), high: high.share(source) }
-}
-
-pub fn Range.width(self) -> Fraction {
-  claim result.value().equals(@high.value().minus(@low.value()))
-
-  @high.sub(@low)
-}
-
-// Returns the most that any two of the mixes differ in any one share.
-pub fn spread(mixes: [Mix]) -> Fraction {
-  claim every source: Source { are_close(mixes, source, result.value()) }
-
-  var widest = Fraction.of(0, 1)
-  for at, source in Source.all {
-    width = width_of(mixes, source)
-    proof stay_close(mixes, source, width.value(), widest.value())
-    prove every done in Source.all[..at] {
-      if widest.value().at_most(width.value()) { are_close(mixes, done, width.value()) }
-    }
-
-    if width.exceeds(widest) { widest = width }
-  }
-
-  widest
-}
-
-pub fn agree_within(mixes: [Mix], gap: Fraction) -> Bool {
-  claim every source: Source {
-    if result { are_close(mixes, source, gap.value()) }
-  }
-
-  widest = spread(mixes)
-  prove every source: Source {
-    if widest.value().at_most(gap.value()) { are_close(mixes, source, gap.value()) }
-  }
-
-  not widest.exceeds(gap)
-}
-
-fn width_of(mixes: [Mix], source: Source) -> Fraction {
-  claim are_close(mixes, source, result.value())
-
-  range = Range.of(mixes, source)
-  width = range.width()
-  spec (low, high) = (range.low.value(), range.high.value())
-  prove every a in mixes {
-    every b in mixes {
-      a.takes(source).minus(b.takes(source)).at_most(width.value())
-    }
-  } by {
-    minus_keeps_order(a.takes(source), b.takes(source), high, low)
-  }
-
-  width
-}
-
-pub proof fn stay_close(mixes: [Mix], source: Source, gap: Ratio, wider: Ratio) {
-  claim if are_close(mixes, source, gap) and gap.at_most(wider) { are_close(mixes, source, wider) }
+  points
 }

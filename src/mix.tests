@@ -23,8 +23,3 @@ test "a mix's shares add up to one, and read back" (a: u32, b: u32, c: u32) {
   expect first == Fraction.of(a, Int(a) + b + c)
   expect Mix.parse("{first},{second},{third}") == mix
 }
-
-test "the spread is the widest gap in any share" {
-  expect spread([Mix.of(1, 2, 3)]) == Fraction.of(0, 1)
-  expect spread([Mix.of(5, 4, 1), Mix.of(3, 3, 4), Mix.of(4, 4, 2)]) == Fraction.of(3, 10)
-}

@@ -3,11 +3,12 @@ import ./blend { Blend }
 import ./common_area { Proposal, omitting, polygon_of }
 import ./fraction { Fraction }
 import ./group { NodeId }
-import ./mix { Mix, Source, spread }
+import ./mix { Mix, Source }
 import ./node { Move }
 import ./plan { Plan }
 import ./polygon { Polygon }
 import ./simulation { Council, Outcome }
+import ./spread { spread }
 
 pub type Notation = percentages | fractions
 

@@ -8,10 +8,11 @@ part proofs/shortening
 
 import big { Integer }
 import ./fraction { Fraction }
-import ./middle { spread_after, with_equal_sums }
-import ./mix { Mix, Source, agree_within, all_meet, are_close, stay_close }
+import ./middle { spread_after }
+import ./mix { Mix, Source, all_meet, with_equal_sums }
 import ./polygon { Polygon }
 import ./ratio { Ratio, chain, minus_keeps_order }
+import ./spread { agree_within, are_close, stay_close }
 import ./vector { Limit, Vector }
 
 // The most that shortening may change a share in that round: a billionth in the first, and half as

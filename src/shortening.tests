@@ -1,6 +1,6 @@
 import ./fixtures { whole_triangle }
-import ./mix { spread }
 import ./plain_geometry { Spot, mixes_at }
+import ./spread { spread }
 
 // Returns a mix of some 40 digits, a hair's breadth from `mix` in the direction of `toward`.
 fn beside(mix: Mix, toward: Mix) -> Mix {

@@ -11,13 +11,14 @@ import ./grid { Steps }
 import ./group { Group, NodeId }
 import ./liar { Lie }
 import ./middle { spread_after }
-import ./mix { Mix, Source, agree_within }
+import ./mix { Mix, Source }
 import ./network { Delays, Network, Packet }
 import ./node { Message, Node, all_keep }
 import ./pact { Pact }
 import ./plan { Plan, honest_entries_meet, only_liars_are_missing }
 import ./ratio { Ratio }
 import ./roster { Roster, stays_matched, stays_sound }
+import ./spread { agree_within }
 import ./vector { Limit }
 
 // A planner is honest if it has no lie.

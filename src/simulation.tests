@@ -1,8 +1,8 @@
 import ./fraction { Fraction }
 import ./middle { rounds_needed }
-import ./mix { spread }
 import ./plain_geometry { Spot, mixes_at }
 import ./polygon { Polygon }
+import ./spread { spread }
 
 fn honest(mixes: [Mix]) -> List<Planner> { mixes.map(mix => Planner { mix }) }
 

@@ -1,5 +1,6 @@
 // Vectors of three whole numbers of any size.
 import big { Integer }
+import ./fraction { Fraction }
 
 pub data Vector { x: Integer, y: Integer, z: Integer }
 
@@ -8,6 +9,17 @@ pub fn Vector.of(x: Int, y: Int, z: Int) -> Vector {
 }
 
 pub fn Vector.filled(part: Integer) -> Vector { Vector { x: part, y: part, z: part } }
+
+// Returns the three numerators, and their denominator.
+pub fn over_one_denominator(a: Fraction, b: Fraction, c: Fraction) -> (Vector, Integer) {
+  parts = Vector {
+    x: a.numerator.mul(b.denominator).mul(c.denominator),
+    y: b.numerator.mul(a.denominator).mul(c.denominator),
+    z: c.numerator.mul(a.denominator).mul(b.denominator),
+  }
+
+  (parts, a.denominator.mul(b.denominator).mul(c.denominator))
+}
 
 pub spec fn Vector.total(self) -> Int { @x.value() + @y.value() + @z.value() }
 

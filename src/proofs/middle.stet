@@ -201,11 +201,3 @@ proof fn find_ends(points: [Vector], numbers: [Integer], source: Source, ends: I
   require every at, point in points { numbers[at].value() == part_of(point, source) }
   claim has_ends(points, source, ends)
 }
-
-proof fn scaling_keeps_ratio(mix: Mix, point: Vector, scaled: Vector, factor: Int) {
-  require mix.has_ratio(point), factor > 0
-  require scaled.x.value() == point.x.value() * factor,
-    scaled.y.value() == point.y.value() * factor,
-    scaled.z.value() == point.z.value() * factor
-  claim mix.has_ratio(scaled)
-}
