@@ -1,5 +1,5 @@
-// The mixes whose shares are whole numbers of steps. There can be 50 million of them, so they're
-// handled a row at a time.
+// The mixes whose shares are whole numbers of steps. An area can hold 50 million, so they're
+// listed a row at a time.
 import big { Integer }
 import ./mix { Mix, Source }
 import ./polygon { Polygon }
@@ -8,6 +8,18 @@ import ./vector { Vector }
 
 // How many steps there are in 1.
 pub type Steps = Int where 1 <= it <= 10_000
+
+// Gives desalination the steps that are left. Returns none if any share would be negative.
+pub fn mix_in_steps(reservoirs: Integer, groundwater: Integer, steps: Integer) -> Mix? {
+  desalination = steps.sub(reservoirs).sub(groundwater)
+  if reservoirs.sign() < 0 or groundwater.sign() < 0 or desalination.sign() < 0 { return none }
+  Mix.of_ratio(Vector { x: reservoirs, y: groundwater, z: desalination })
+}
+
+pub fn rounded(mix: Mix, steps: Integer) -> Mix? {
+  (reservoirs, groundwater) = (mix.share(:reservoirs), mix.share(:groundwater))
+  mix_in_steps(reservoirs.in_steps(steps), groundwater.in_steps(steps), steps)
+}
 
 // The mixes that have this many steps of desalination, and from `least` to `most` of groundwater.
 pub data Row { steps: Steps, desalination: Int, least: Int, most: Int }
@@ -55,6 +67,6 @@ fn Row.inside(self, side: Vector) -> Row? {
 
 // Divides two long numbers, whose quotient is a number of steps.
 pub fn quotient(number: Integer, divisor: Integer, rounding: Round) -> Int {
-  rounded = number.div_rounded(divisor, rounding) else panic("the divisor isn't 0")
-  rounded.to_int() else panic("a number of steps is small")
+  whole = number.div_rounded(divisor, rounding) else panic("the divisor isn't 0")
+  whole.to_int() else panic("a number of steps is small")
 }

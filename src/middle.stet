@@ -8,6 +8,7 @@ part proofs/middle, proofs/shrinking
 
 import big { Integer }
 import ./fraction { Fraction }
+import ./grid { rounded }
 import ./mix { Mix, Source, all_meet, part_of, with_equal_sums }
 import ./polygon { Polygon }
 import ./ratio { Ratio, chain, minus_keeps_order, times_keeps_order }
@@ -93,7 +94,7 @@ pub fn simple_middle(area: Polygon) -> Mix {
   middle = exact_middle(area.corners)
   var steps = Integer.from_int(100)
   while steps.compare(middle.parts.sum()) < 0 {
-    if middle.rounded(steps) is some(mix) and area.contains(mix) and is_central(mix, area) {
+    if rounded(middle, steps) is some(mix) and area.contains(mix) and is_central(mix, area) {
       return mix
     }
 

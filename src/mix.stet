@@ -1,5 +1,5 @@
 // A water supply mix: the shares of reservoirs, groundwater and desalination.
-part proofs/mix
+part mix_text, proofs/mix
 
 import big { Integer }
 import ./fraction { Fraction, divide_exactly, gcd }
@@ -45,8 +45,6 @@ pub spec fn Mix.has_ratio(self, parts: Vector) -> Bool {
   }
 }
 
-pub type MixError = not_three_shares | not_a_share | wrong_total(Fraction)
-
 pub fn Mix.of_ratio(parts: Vector) -> Mix {
   require parts.x.sign() >= 0, parts.y.sign() >= 0, parts.z.sign() >= 0, parts.sum().sign() > 0
   claim result.has_ratio(parts)
@@ -68,47 +66,10 @@ pub fn Mix.of(reservoirs: Size, groundwater: Size, desalination: Size) -> Mix {
   Mix.of_ratio(Vector.of(reservoirs, groundwater, desalination))
 }
 
-// Gives desalination the steps that are left. Returns none if any share would be negative.
-pub fn Mix.on_grid(reservoirs: Integer, groundwater: Integer, steps: Integer) -> Mix? {
-  desalination = steps.sub(reservoirs).sub(groundwater)
-  if reservoirs.sign() < 0 or groundwater.sign() < 0 or desalination.sign() < 0 { return none }
-  Mix.of_ratio(Vector { x: reservoirs, y: groundwater, z: desalination })
-}
-
-pub fn Mix.rounded(self, steps: Integer) -> Mix? {
-  Mix.on_grid(@share(:reservoirs).in_steps(steps), @share(:groundwater).in_steps(steps), steps)
-}
-
-// Reads three shares, as in 1/2,0.3,20%. It never rescales them, since a total that isn't one is
-// more likely a typing mistake than what was meant.
-pub fn Mix.parse(text: Str) -> Mix {
-  [first, second, third] = text.split(',').list() else fail MixError.not_three_shares
-  (parts, whole) = over_one_denominator(parse_share(first), parse_share(second), parse_share(third))
-  if parts.sum() != whole { fail MixError.wrong_total(Fraction(parts.sum(), whole)) }
-  Mix.of_ratio(parts)
-}
-
-fn parse_share(text: Str) -> Fraction { Fraction.parse(text.trim()) else fail MixError.not_a_share }
-
 pub fn Mix.share(self, source: Source) -> Fraction {
   claim result.value().equals(@takes(source))
 
   Fraction(@part(source), @parts.sum())
-}
-
-fn Mix.shares(self) -> [Fraction; 3] {
-  // The shares that are printed are never negative, and add up to exactly one.
-  claim is_whole(result[0], result[1], result[2])
-
-  shares = [@share(:reservoirs), @share(:groundwater), @share(:desalination)]
-  proof parts_make_whole(self, shares[0], shares[1], shares[2])
-  shares
-}
-
-spec fn is_whole(first: Fraction, second: Fraction, third: Fraction) -> Bool {
-  (a, b, c) = (first.numerator.value(), second.numerator.value(), third.numerator.value())
-  (p, q, r) = (first.denominator.value(), second.denominator.value(), third.denominator.value())
-  a >= 0 and b >= 0 and c >= 0 and a * q * r + b * p * r + c * p * q == p * q * r
 }
 
 fn Mix.part(self, source: Source) -> read Integer {
@@ -142,12 +103,6 @@ pub fn Mix.change_from(self, current: Mix, source: Source) -> Fraction {
 // Gives each source the next one's share.
 pub fn Mix.rotated(self) -> Mix {
   Mix.of_ratio(Vector { x: @parts.y, y: @parts.z, z: @parts.x })
-}
-
-pub fn Mix.percentages(self) -> Text { "({@shares().map(share => share.percent()).join(", ")})" }
-
-pub Mix is Shown {
-  fn text(self) -> Text { "({@shares().map(share => "{share}").join(", ")})" }
 }
 
 // Puts the mixes over a common denominator.

@@ -5,7 +5,7 @@ import ./aim { Aim }
 import ./blend { Blend, blends_for }
 import ./common_area { Proposal, breaking, lies_among, common_area }
 import ./fraction { Fraction }
-import ./grid { Steps }
+import ./grid { Steps, rounded }
 import ./group { NodeId }
 import ./mix { Mix, Source }
 import ./polygon { Polygon }
@@ -186,4 +186,4 @@ fn rises_over_step(from: Mix, to: Mix, source: Source, steps: Steps) -> Bool {
   rise.exceeds(step)
 }
 
-pub fn Plan.is_in_steps(self) -> Bool { @mix.rounded(Integer.from_int(@steps)) == @mix }
+pub fn Plan.is_in_steps(self) -> Bool { rounded(@mix, Integer.from_int(@steps)) == @mix }

@@ -8,6 +8,7 @@ part proofs/shortening
 
 import big { Integer }
 import ./fraction { Fraction }
+import ./grid { mix_in_steps, rounded }
 import ./middle { spread_after }
 import ./mix { Mix, Source, all_meet, with_equal_sums }
 import ./polygon { Polygon }
@@ -55,7 +56,7 @@ fn box_around(mix: Mix, steps: Integer) -> Polygon {
   var points = List<Mix>()
   for across in -1..=1 {
     for up in -1..=1 {
-      if Mix.on_grid(x.add_int(across), y.add_int(up), steps) is some(point) { points.push(point) }
+      if mix_in_steps(x.add_int(across), y.add_int(up), steps) is some(point) { points.push(point) }
     }
   }
 
@@ -74,7 +75,7 @@ fn short_mix_in(area: Polygon, coarsest: Integer) -> Mix {
   inside = average(area.corners)
   var steps = coarsest
   while steps.compare(corner.parts.sum()) < 0 {
-    if inside.rounded(steps) is some(mix) and area.contains(mix) { return mix }
+    if rounded(inside, steps) is some(mix) and area.contains(mix) { return mix }
     steps = steps.mul(steps)
   }
 
