@@ -1,4 +1,4 @@
-// Why the nearest mix has the least gap in the area.
+// Why the nearest mix has the least gap in the area, and the choice is within two steps of it.
 part of aim
 
 // How far the mix is above the aim in that share.
@@ -76,28 +76,28 @@ proof fn means_keep_order(aim: Aim, low: Mix, high: Mix, weights: Vector, length
   )
 }
 
-proof fn lowest_gives_floor(aim: Aim, area: Polygon, lowest: Mix, weights: Vector, floor: Ratio) {
-  require length_of(weights) > 0, floor.equals(aim.mean_offset(lowest, weights, length_of(weights)))
+proof fn lowest_gives_bound(aim: Aim, area: Polygon, lowest: Mix, weights: Vector, bound: Ratio) {
+  require length_of(weights) > 0, bound.equals(aim.mean_offset(lowest, weights, length_of(weights)))
   require every mix: Mix {
     if area.holds(mix) { lowest.weighed(weights).at_most(mix.weighed(weights)) }
   }
 
-  claim aim.is_floor(floor, area)
+  claim aim.is_lower_bound(bound, area)
 
   length = length_of(weights)
   prove every mix: Mix {
     every gap: Ratio {
-      if area.holds(mix) and aim.is_within(mix, gap) { floor.at_most(gap) }
+      if area.holds(mix) and aim.is_within(mix, gap) { bound.at_most(gap) }
     }
   } by {
     means_keep_order(aim, lowest, mix, weights, length)
     mean_is_within_gap(aim, mix, weights, gap)
-    chain(floor, aim.mean_offset(lowest, weights, length), aim.mean_offset(mix, weights, length))
+    chain(bound, aim.mean_offset(lowest, weights, length), aim.mean_offset(mix, weights, length))
   }
 }
 
-proof fn near_floor_is_nearly_best(aim: Aim, mix: Mix, floor: Ratio, area: Polygon, steps: Steps) {
-  require aim.is_floor(floor, area), aim.is_within(mix, two_steps_past(floor, steps))
+proof fn near_bound_is_nearly_best(aim: Aim, mix: Mix, bound: Ratio, area: Polygon, steps: Steps) {
+  require aim.is_lower_bound(bound, area), aim.is_within(mix, two_steps_past(bound, steps))
   claim aim.is_nearly_best(mix, area, steps)
 
   two_steps = Ratio { above: 2, below: steps }
@@ -108,8 +108,8 @@ proof fn near_floor_is_nearly_best(aim: Aim, mix: Mix, floor: Ratio, area: Polyg
       }
     }
   } by {
-    plus_keeps_order(floor, two_steps, gap, two_steps)
-    stays_within(aim, mix, two_steps_past(floor, steps), two_steps_past(gap, steps))
+    plus_keeps_order(bound, two_steps, gap, two_steps)
+    stays_within(aim, mix, two_steps_past(bound, steps), two_steps_past(gap, steps))
   }
 }
 

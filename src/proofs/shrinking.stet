@@ -76,23 +76,23 @@ proof fn polygon_is_no_wider(last: [Mix], source: Source, gap: Ratio, high: Mix,
 
   claim high.takes(source).minus(low.takes(source)).at_most(gap)
 
-  floor = high.takes(source).minus(gap)
-  prove every b in last { b.meets(at_least(source, floor)) } by {
-    ceiling = Ratio {
+  lowest = high.takes(source).minus(gap)
+  prove every b in last { b.meets(at_least(source, lowest)) } by {
+    highest = Ratio {
       above: b.takes(source).above * gap.below + gap.above * b.takes(source).below,
       below: b.takes(source).below * gap.below,
     }
 
-    prove every a in last { a.meets(at_most(source, ceiling)) } by {
+    prove every a in last { a.meets(at_most(source, highest)) } by {
       prove a.takes(source).minus(b.takes(source)).at_most(gap)
-      limits_bound_shares(a, source, ceiling)
+      limits_bound_shares(a, source, highest)
     }
 
-    limits_bound_shares(high, source, ceiling)
-    limits_bound_shares(b, source, floor)
+    limits_bound_shares(high, source, highest)
+    limits_bound_shares(b, source, lowest)
   }
 
-  limits_bound_shares(low, source, floor)
+  limits_bound_shares(low, source, lowest)
 }
 
 spec fn at_most(source: Source, share: Ratio) -> Limit {
