@@ -6,6 +6,7 @@ import ./common_area { Proposal, breaking }
 import ./counting { all_honest_pass, honest_overlap }
 import ./exchange { Report, covers, is_by_author, lists_quorum }
 import ./group { Group }
+import ./honesty { is_honest }
 import ./middle { is_fair_move, reaches_down_to, round_shrinks_gap, spread_after }
 import ./mix { Mix, Source, all_meet }
 import ./network { Packet }
@@ -22,7 +23,7 @@ pub spec fn accept_alike(roster: Roster) -> Bool {
     every author in 0..roster.nodes.size {
       every one, node in roster.nodes {
         every other, peer in roster.nodes {
-          if roster.trusts(one) and roster.trusts(other) {
+          if roster.is_honest(one) and roster.is_honest(other) {
             node.accepted(round, author) == peer.accepted(round, author)
               and (other != author or node.accepted(round, author) == peer.mix_after(round))
           }
@@ -38,7 +39,7 @@ pub spec fn act_alike(roster: Roster) -> Bool {
   every one, node in roster.nodes {
     every other, peer in roster.nodes {
       every round, move in node.moves {
-        if roster.trusts(one) and roster.trusts(other) and round < peer.moves.size {
+        if roster.is_honest(one) and roster.is_honest(other) and round < peer.moves.size {
           views_agree(move.view, peer.moves[round].view, roster.group)
         }
       }
@@ -63,7 +64,7 @@ pub spec fn areas_overlap(roster: Roster) -> Bool {
     every other, peer in roster.nodes {
       every round, move in node.moves {
         every source: Source {
-          if roster.trusts(one) and roster.trusts(other) and round < peer.moves.size {
+          if roster.is_honest(one) and roster.is_honest(other) and round < peer.moves.size {
             reaches_down_to(move.area.corners, peer.moves[round].area.corners, source)
           }
         }
@@ -77,8 +78,8 @@ pub spec fn are_within(roster: Roster, rounds: Int, gap: Ratio) -> Bool {
   every one, node in roster.nodes {
     every other, peer in roster.nodes {
       every source: Source {
-        if roster.trusts(one)
-            and roster.trusts(other)
+        if roster.is_honest(one)
+            and roster.is_honest(other)
             and node.mix_after(rounds) is some(a)
             and peer.mix_after(rounds) is some(b) {
           a.takes(source).minus(b.takes(source)).at_most(gap)

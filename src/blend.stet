@@ -4,6 +4,7 @@ part proofs/blend
 import big { Integer }
 import ./common_area { Proposal, lies_among, omitting }
 import ./fraction { Fraction }
+import ./honesty { is_honest }
 import ./mix { Mix, Source, part_of }
 import ./ratio { Ratio }
 import ./vector { Vector, determinant, volume }
@@ -36,7 +37,7 @@ pub spec fn Blend.draws_on(self, proposals: [Proposal]) -> Bool {
 }
 
 pub spec fn Blend.avoids(self, is_liar: [Bool]) -> Bool {
-  every portion in @portions { is_liar.get(portion.proposal.author) == false }
+  every portion in @portions { is_honest(is_liar, portion.proposal.author) }
 }
 
 // For each way of omitting `doubt` of the proposals, takes the first blend of the rest that gives

@@ -2,8 +2,9 @@
 // they all accept that mix in the end, and if the author is honest, it's the one that it proposed.
 part proofs/broadcast
 
-import ./counting { all_honest_pass, are_allowed, honest_carry_over, honest_overlap, one_is_honest }
+import ./counting { all_honest_pass, honest_carry_over, honest_overlap, one_is_honest }
 import ./group { Group, NodeId }
+import ./honesty { are_allowed, is_honest }
 import ./mix { Mix }
 import ./pact { Pact }
 
@@ -114,7 +115,7 @@ pub spec fn Broadcast.keeps(self, pact: Pact) -> Bool {
 
 spec fn honest_votes_keep(votes: [Mix?], author: NodeId, pact: Pact) -> Bool {
   every voter, cast in votes {
-    if pact.trusts(voter) and cast is some(mix) { pact.allows(author, mix) }
+    if pact.is_honest(voter) and cast is some(mix) { pact.allows(author, mix) }
   }
 }
 
@@ -138,7 +139,7 @@ pub fn Broadcast.hear(edit self, sender: NodeId, phase: Phase, mix: Mix) -> Phas
   claim every pact: Pact {
     if pact.fits(@group)
         and (old self).keeps(pact)
-        and (not pact.trusts(sender) or pact.allows(@author, mix)) {
+        and (not pact.is_honest(sender) or pact.allows(@author, mix)) {
       @keeps(pact) and (result is none or pact.allows(@author, mix))
     }
   }
@@ -187,7 +188,7 @@ fn vote(edit votes: List<Mix?>, voter: NodeId, mix: Mix) -> Int {
   // If the mix has more votes than there are liars, one of them is honest.
   claim every pact: Pact {
     if pact.is_liar.size == votes.size and result > pact.is_liar.count(lies => lies) {
-      any at in 0..votes.size { pact.trusts(at) and votes[at] == mix }
+      any at in 0..votes.size { pact.is_honest(at) and votes[at] == mix }
     }
   }
 

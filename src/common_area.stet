@@ -2,6 +2,7 @@
 // node finds a common area in each round. The plan's *backed area* is the common area of all the
 // proposals that were accepted in round 1.
 import ./group { NodeId }
+import ./honesty { is_honest }
 import ./mix { Mix, all_meet }
 import ./polygon { Polygon }
 import ./vector { Limit }
@@ -15,7 +16,7 @@ pub spec fn breaking(proposals: [Proposal], limit: Limit) -> Int {
 
 // How many of the proposals aren't from honest nodes.
 pub spec fn lies_among(proposals: [Proposal], is_liar: [Bool]) -> Int {
-  proposals.count(proposal => is_liar.get(proposal.author) != false)
+  proposals.count(proposal => not is_honest(is_liar, proposal.author))
 }
 
 pub fn polygon_of(proposals: [Proposal]) -> Polygon {

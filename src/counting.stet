@@ -1,10 +1,5 @@
 // Counting arguments about nodes, some of which lie. Each list has one item for each node.
-import ./group { Group }
-
-// The group is large enough for these liars.
-pub spec fn are_allowed(is_liar: [Bool], group: Group) -> Bool {
-  is_liar.size == group.size and is_liar.count(lies => lies) <= group.liars
-}
+import ./honesty { is_honest }
 
 // If two tests pass often enough, an honest node passes both.
 pub proof fn honest_overlap<T: Exact, U: Exact>(
@@ -16,7 +11,7 @@ pub proof fn honest_overlap<T: Exact, U: Exact>(
 ) {
   require xs.size == is_liar.size, ys.size == is_liar.size
   claim if xs.count(f) + ys.count(g) > is_liar.size + is_liar.count(lies => lies) {
-    any id, lies in is_liar { not lies and f(xs[id]) and g(ys[id]) }
+    any id in 0..is_liar.size { is_honest(is_liar, id) and f(xs[id]) and g(ys[id]) }
   }
 }
 
@@ -24,7 +19,7 @@ pub proof fn honest_overlap<T: Exact, U: Exact>(
 pub proof fn one_is_honest<T: Exact>(is_liar: [Bool], xs: [T], f: fn(T) -> Bool) {
   require xs.size == is_liar.size
   claim if xs.count(f) > is_liar.count(lies => lies) {
-    any id, lies in is_liar { not lies and f(xs[id]) }
+    any id in 0..is_liar.size { is_honest(is_liar, id) and f(xs[id]) }
   }
 }
 
@@ -37,14 +32,14 @@ pub proof fn honest_carry_over<T: Exact, U: Exact>(
   g: fn(U) -> Bool,
 ) {
   require xs.size == is_liar.size, ys.size == is_liar.size
-  claim if every id, lies in is_liar { lies or not f(xs[id]) or g(ys[id]) } {
+  claim if every id, x in xs { not is_honest(is_liar, id) or not f(x) or g(ys[id]) } {
     ys.count(g) >= xs.count(f) - is_liar.count(lies => lies)
   }
 }
 
 pub proof fn all_honest_pass<T: Exact>(is_liar: [Bool], xs: [T], f: fn(T) -> Bool) {
   require xs.size == is_liar.size
-  claim if every id, lies in is_liar { lies or f(xs[id]) } {
+  claim if every id, x in xs { not is_honest(is_liar, id) or f(x) } {
     xs.count(f) >= is_liar.size - is_liar.count(lies => lies)
   }
 }

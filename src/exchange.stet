@@ -137,7 +137,7 @@ pub fn Exchange.hear(edit self, sender: NodeId, statement: Statement) -> List<St
   claim every pact: Pact {
     if pact.fits(@group)
         and (old self).keeps(pact)
-        and (not pact.trusts(sender) or statement.keeps(pact)) {
+        and (not pact.is_honest(sender) or statement.keeps(pact)) {
       @keeps(pact) and every reply in result { reply.keeps(pact) }
     }
   }

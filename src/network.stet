@@ -25,7 +25,7 @@ pub type Network {
 }
 
 pub spec fn Packet.keeps(self, pact: Pact) -> Bool {
-  not pact.trusts(@sender) or @message.statement.keeps(pact)
+  not pact.is_honest(@sender) or @message.statement.keeps(pact)
 }
 
 pub spec fn Network.keeps(self, pact: Pact) -> Bool {

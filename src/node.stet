@@ -168,7 +168,7 @@ pub fn Node.receive(edit self, sender: NodeId, message: Message) -> List<Message
   claim every pact: Pact {
     if pact.fits(@group)
         and (old self).keeps(pact)
-        and (not pact.trusts(sender) or message.statement.keeps(pact)) {
+        and (not pact.is_honest(sender) or message.statement.keeps(pact)) {
       @keeps(pact) and all_keep(result, pact)
     }
   }

@@ -7,6 +7,7 @@ import ./common_area { Proposal, breaking, lies_among, common_area }
 import ./fraction { Fraction }
 import ./grid { Steps, rounded }
 import ./group { NodeId }
+import ./honesty { are_allowed, is_honest }
 import ./mix { Mix, Source }
 import ./polygon { Polygon }
 import ./ratio { Ratio, equals_keeps_order }
@@ -17,14 +18,14 @@ pub type Record = List<Mix?>
 
 // There are no more liars than were stated, and the record has every honest node's proposal.
 pub spec fn only_liars_are_missing(record: Record, is_liar: [Bool], liars: Int) -> Bool {
-  is_liar.size == record.size
-    and is_liar.count(lies => lies) <= liars
-    and every author, accepted in record { is_liar[author] or accepted is not none }
+  are_allowed(is_liar, record.size, liars) and every author, accepted in record {
+    if is_honest(is_liar, author) { accepted is not none }
+  }
 }
 
 pub spec fn honest_entries_meet(record: Record, is_liar: [Bool], limit: Limit) -> Bool {
   every author, accepted in record {
-    if is_liar.get(author) == false and accepted is some(mix) { mix.meets(limit) }
+    if is_honest(is_liar, author) and accepted is some(mix) { mix.meets(limit) }
   }
 }
 

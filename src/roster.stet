@@ -2,22 +2,23 @@
 // through a run. Nothing here runs, and a liar's node may be in any state.
 import ./broadcast { ready_has_cause }
 import ./common_area { Proposal }
-import ./counting { are_allowed }
 import ./group { Group }
+import ./honesty { are_allowed, is_honest }
 import ./network { Network, Packet }
 import ./node { Message, Node }
 
 // The nodes of one run, and which of them lie.
 pub spec data Roster { nodes: List<Node>, is_liar: List<Bool>, group: Group, rounds: Int }
 
-pub spec fn Roster.trusts(self, id: Int) -> Bool {
-  0 <= id < @nodes.size and id < @is_liar.size and not @is_liar[id]
-}
+// The bound only makes `@nodes[id]` safe to write. A seated roster has a node for every id.
+pub spec fn Roster.is_honest(self, id: Int) -> Bool { is_honest(@is_liar, id) and id < @nodes.size }
 
 pub spec fn Roster.is_seated(self) -> Bool {
-  are_allowed(@is_liar, @group) and @nodes.size == @group.size and every id, node in @nodes {
-    node.id == id and node.group == @group and node.exchanges.size == @rounds
-  }
+  are_allowed(@is_liar, @group.size, @group.liars)
+    and @nodes.size == @group.size
+    and every id, node in @nodes {
+      node.id == id and node.group == @group and node.exchanges.size == @rounds
+    }
 }
 
 // What an honest node has noted from another is what that one said.
@@ -25,7 +26,7 @@ pub spec fn Roster.notes_are_true(self) -> Bool {
   every sender, own in @nodes {
     every receiver, other in @nodes {
       every message: Message {
-        if @trusts(sender) and @trusts(receiver) and other.has_noted(sender, message) {
+        if @is_honest(sender) and @is_honest(receiver) and other.has_noted(sender, message) {
           own.has_said(message)
         }
       }
@@ -37,7 +38,9 @@ pub spec fn Roster.notes_are_true(self) -> Bool {
 pub spec fn Roster.readies_follow_quorums(self) -> Bool {
   every id, node in @nodes {
     every message: Message {
-      if @trusts(id) and node.has_said(message) and message.statement is :relay(:ready, proposal) {
+      if @is_honest(id)
+          and node.has_said(message)
+          and message.statement is :relay(:ready, proposal) {
         @reached_quorum(message.round, proposal)
       }
     }
@@ -46,19 +49,19 @@ pub spec fn Roster.readies_follow_quorums(self) -> Bool {
 
 // An honest node has had a quorum of echoes for the proposal.
 pub spec fn Roster.reached_quorum(self, round: Int, proposal: Proposal) -> Bool {
-  any id, node in @nodes { @trusts(id) and node.has_echo_quorum(round, proposal) }
+  any id, node in @nodes { @is_honest(id) and node.has_echo_quorum(round, proposal) }
 }
 
 // An honest node has said this, and an honest receiver is waiting for it.
 pub spec fn Roster.owes(self, packet: Packet) -> Bool {
-  @trusts(packet.sender)
-    and @trusts(packet.receiver)
+  @is_honest(packet.sender)
+    and @is_honest(packet.receiver)
     and @nodes[packet.sender].has_said(packet.message)
     and @nodes[packet.receiver].awaits(packet.sender, packet.message)
 }
 
 pub spec fn Roster.is_genuine(self, packet: Packet) -> Bool {
-  not @trusts(packet.sender) or @nodes[packet.sender].has_said(packet.message)
+  not @is_honest(packet.sender) or @nodes[packet.sender].has_said(packet.message)
 }
 
 pub spec fn Roster.is_sound(self) -> Bool {
@@ -99,7 +102,7 @@ pub proof fn stays_sound(before: Roster, after: Roster, packet: Packet, replies:
   prove after.notes_are_true()
   prove every id, node in after.nodes {
     every message: Message {
-      if after.trusts(id)
+      if after.is_honest(id)
           and node.has_said(message)
           and message.statement is :relay(:ready, proposal) {
         after.reached_quorum(message.round, proposal)
@@ -120,13 +123,13 @@ proof fn new_ready_follows_quorum(
   message: Message,
 ) {
   require before.is_sound(), before.is_genuine(packet), after.has_received(before, packet, replies)
-  claim if after.trusts(id)
+  claim if after.is_honest(id)
       and after.nodes[id].has_said(message)
       and message.statement is :relay(:ready, proposal) {
     after.reached_quorum(message.round, proposal)
   }
 
-  if after.trusts(id)
+  if after.is_honest(id)
       and after.nodes[id].has_said(message)
       and message.statement is :relay(:ready, proposal) {
     node = after.nodes[id]
@@ -138,9 +141,12 @@ proof fn new_ready_follows_quorum(
       )
 
       // It noted an honest vote, which was cast before this packet arrived.
-      prove any voter, lies in after.is_liar { not lies and node.has_noted(voter, message) }
+      prove any voter in 0..after.is_liar.size {
+        is_honest(after.is_liar, voter) and node.has_noted(voter, message)
+      }
+
       prove any voter, earlier in before.nodes {
-        before.trusts(voter) and earlier.has_said(message)
+        before.is_honest(voter) and earlier.has_said(message)
       }
 
       prove before.reached_quorum(message.round, proposal)
@@ -164,7 +170,7 @@ pub proof fn stays_matched(
     packet.receiver,
     replies,
     after.group.size,
-    after.trusts(packet.receiver),
+    after.is_honest(packet.receiver),
   )
   claim after.matches(sent)
 }

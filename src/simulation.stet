@@ -9,6 +9,7 @@ import ./agreement {
 import ./fraction { Fraction }
 import ./grid { Steps }
 import ./group { Group, NodeId }
+import ./honesty { are_allowed, is_honest }
 import ./liar { Lie }
 import ./middle { spread_after }
 import ./mix { Mix, Source }
@@ -60,9 +61,15 @@ pub fn Council.honest_ids(self) -> List<NodeId> {
   ids
 }
 
-spec fn Council.is_honest(self, id: Int) -> Bool {
-  0 <= id < @planners.size and @planners[id].lie is none
+// This is where the claims' list of liars comes from, in a pact, a roster or a plan's record.
+spec fn Council.liar_list(self) -> List<Bool> {
+  claim are_allowed(result, @group.size, @group.liars)
+  claim every id, planner in @planners { is_honest(result, id) == (planner.lie is none) }
+
+  @planners.map(planner => planner.lie is not none)
 }
+
+spec fn Council.is_honest(self, id: Int) -> Bool { is_honest(@liar_list(), id) }
 
 spec fn Council.honest_proposals_meet(self, limit: Limit) -> Bool {
   every planner in @planners {
@@ -72,23 +79,18 @@ spec fn Council.honest_proposals_meet(self, limit: Limit) -> Bool {
 
 spec fn Council.pact(self, limit: Limit) -> Pact {
   claim result.limit == limit and result.fits(@group)
-  claim every id, planner in @planners { result.trusts(id) == (planner.lie is none) }
+  claim every id, planner in @planners { result.is_honest(id) == (planner.lie is none) }
 
-  Pact { limit, is_liar: @planners.map(planner => planner.lie is not none) }
+  Pact { limit, is_liar: @liar_list() }
 }
 
 pub spec fn Council.roster(self, nodes: [Node], rounds: Int) -> Roster {
-  Roster {
-    nodes,
-    is_liar: @planners.map(planner => planner.lie is not none),
-    group: @group,
-    rounds,
-  }
+  Roster { nodes, is_liar: @liar_list(), group: @group, rounds }
 }
 
 spec fn honest_nodes_keep(nodes: [Node], pact: Pact) -> Bool {
   every id, node in nodes {
-    if pact.trusts(id) { node.keeps(pact) }
+    if pact.is_honest(id) { node.keeps(pact) }
   }
 }
 
@@ -253,7 +255,7 @@ fn Council.send_to_all(
 ) {
   claim every limit: Limit {
     if (old network).keeps(@pact(limit))
-        and (not @pact(limit).trusts(sender) or all_keep(messages, @pact(limit))) {
+        and (not @is_honest(sender) or all_keep(messages, @pact(limit))) {
       network.keeps(@pact(limit))
     }
   }

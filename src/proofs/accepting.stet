@@ -9,7 +9,7 @@ pub proof fn broadcasts_are_reliable(roster: Roster) {
     every author in 0..roster.nodes.size {
       every one, node in roster.nodes {
         every other, peer in roster.nodes {
-          if roster.trusts(one) and roster.trusts(other) {
+          if roster.is_honest(one) and roster.is_honest(other) {
             node.accepted(round, author) == peer.accepted(round, author)
               and (other != author or node.accepted(round, author) == peer.mix_after(round))
           }
@@ -25,8 +25,8 @@ proof fn pair_accepts_alike(roster: Roster, round: Size, author: Size, one: Int,
   require roster.is_settled(),
     round < roster.rounds,
     author < roster.nodes.size,
-    roster.trusts(one),
-    roster.trusts(other)
+    roster.is_honest(one),
+    roster.is_honest(other)
 
   spec (node, peer) = (roster.nodes[one], roster.nodes[other])
   claim node.accepted(round, author) == peer.accepted(round, author)
@@ -43,7 +43,7 @@ proof fn pair_accepts_alike(roster: Roster, round: Size, author: Size, one: Int,
   if other == author {
     prove every id, part in parts {
       every mix: Mix {
-        if roster.trusts(id) { part.has_said(:echo, mix) == (peer.mix_after(round) == mix) }
+        if roster.is_honest(id) { part.has_said(:echo, mix) == (peer.mix_after(round) == mix) }
       }
     } by {
       echo_is_proposal(roster, round, author, id, mix)
@@ -56,7 +56,7 @@ proof fn pair_accepts_alike(roster: Roster, round: Size, author: Size, one: Int,
 }
 
 proof fn echo_is_proposal(roster: Roster, round: Size, author: Size, id: Int, mix: Mix) {
-  require roster.is_settled(), round < roster.rounds, roster.trusts(author), roster.trusts(id)
+  require roster.is_settled(), round < roster.rounds, roster.is_honest(author), roster.is_honest(id)
 
   spec part = roster.nodes[id].exchanges[round].broadcasts[author]
   claim part.has_said(:echo, mix) == (roster.nodes[author].mix_after(round) == mix)
@@ -83,7 +83,7 @@ proof fn broadcast_is_settled(roster: Roster, round: Size, author: Size) {
     every receiver, other in parts {
       every phase: Phase {
         every mix: Mix {
-          if roster.trusts(sender) and roster.trusts(receiver) and phase is not :propose {
+          if roster.is_honest(sender) and roster.is_honest(receiver) and phase is not :propose {
             (not other.has_noted(sender, phase, mix) or own.has_said(phase, mix))
               and not (own.has_said(phase, mix) and other.awaits(sender, phase))
           }
@@ -96,8 +96,8 @@ proof fn broadcast_is_settled(roster: Roster, round: Size, author: Size) {
 
   prove every id, part in parts {
     every mix: Mix {
-      if roster.trusts(id) and part.has_said(:ready, mix) {
-        any first, other in parts { roster.trusts(first) and other.has_echo_quorum(mix) }
+      if roster.is_honest(id) and part.has_said(:ready, mix) {
+        any first, other in parts { roster.is_honest(first) and other.has_echo_quorum(mix) }
       }
     }
   } by {
@@ -111,7 +111,7 @@ spec fn relay(round: Size, author: Size, phase: Phase, mix: Mix) -> Message {
 }
 
 proof fn arrives(roster: Roster, sender: Int, receiver: Int, message: Message) {
-  require roster.is_settled(), roster.trusts(sender), roster.trusts(receiver)
+  require roster.is_settled(), roster.is_honest(sender), roster.is_honest(receiver)
 
   spec (own, other) = (roster.nodes[sender], roster.nodes[receiver])
   claim not other.has_noted(sender, message) or own.has_said(message)

@@ -3,14 +3,16 @@ part of broadcast
 
 // Every message between honest nodes has arrived, and none was made up.
 pub spec fn is_settled(parts: [Broadcast], is_liar: [Bool], group: Group) -> Bool {
-  are_allowed(is_liar, group)
+  are_allowed(is_liar, group.size, group.liars)
     and parts.size == group.size
     and (every part in parts { part.group == group })
     and (every sender, own in parts {
       every receiver, other in parts {
         every phase: Phase {
           every mix: Mix {
-            if not is_liar[sender] and not is_liar[receiver] and phase is not :propose {
+            if is_honest(is_liar, sender)
+                and is_honest(is_liar, receiver)
+                and phase is not :propose {
               (not other.has_noted(sender, phase, mix) or own.has_said(phase, mix))
                 and not (own.has_said(phase, mix) and other.awaits(sender, phase))
             }
@@ -20,8 +22,8 @@ pub spec fn is_settled(parts: [Broadcast], is_liar: [Bool], group: Group) -> Boo
     })
     // The first honest node to be ready can't have been following others.
     and (every id, part in parts {
-      if not is_liar[id] and part.ready_for is some(mix) {
-        any first, other in parts { not is_liar[first] and other.has_echo_quorum(mix) }
+      if is_honest(is_liar, id) and part.ready_for is some(mix) {
+        any first, other in parts { is_honest(is_liar, first) and other.has_echo_quorum(mix) }
       }
     })
 }
@@ -36,20 +38,22 @@ pub proof fn all_accept_or_none(
   mix: Mix,
 ) {
   require is_settled(parts, is_liar, group), 0 <= one < parts.size, 0 <= other < parts.size
-  require not is_liar[one], not is_liar[other], parts[one].accepted == mix
+  require is_honest(is_liar, one), is_honest(is_liar, other), parts[one].accepted == mix
   claim parts[other].accepted == mix
-  claim any id, part in parts { not is_liar[id] and part.has_said(:echo, mix) }
+  claim any id, part in parts { is_honest(is_liar, id) and part.has_said(:echo, mix) }
 
   one_is_honest(is_liar, parts[one].readies, cast => cast == mix)
   quorum_has_honest_echo(parts, is_liar, group, mix)
   prove every id, part in parts {
-    if not is_liar[id] { part.ready_for == mix }
+    if is_honest(is_liar, id) { part.ready_for == mix }
   } by {
     if part.ready_for is some(own) {
       only_one_reaches_quorum(parts, is_liar, group, own, mix)
     } else {
-      prove every voter, lies in is_liar {
-        lies or parts[one].readies[voter] != mix or part.readies[voter] == mix
+      prove every voter in 0..is_liar.size {
+        if is_honest(is_liar, voter) and parts[one].readies[voter] == mix {
+          part.readies[voter] == mix
+        }
       } by {
         votes_arrive(parts, is_liar, group, voter, one, mix)
         votes_arrive(parts, is_liar, group, voter, id, mix)
@@ -76,12 +80,15 @@ pub proof fn accepts_if_all_echo(
   one: Int,
   mix: Mix,
 ) {
-  require is_settled(parts, is_liar, group), 0 <= one < parts.size, not is_liar[one]
-  require every id, part in parts { is_liar[id] or part.has_said(:echo, mix) }
+  require is_settled(parts, is_liar, group), 0 <= one < parts.size, is_honest(is_liar, one)
+  require every id, part in parts {
+    if is_honest(is_liar, id) { part.has_said(:echo, mix) }
+  }
+
   claim parts[one].accepted == mix
 
   prove every id, part in parts {
-    if not is_liar[id] { part.ready_for == mix }
+    if is_honest(is_liar, id) { part.ready_for == mix }
   } by {
     if part.ready_for is some(own) {
       quorum_has_honest_echo(parts, is_liar, group, own)
@@ -100,8 +107,11 @@ proof fn accepts_if_all_are_ready(
   one: Int,
   mix: Mix,
 ) {
-  require is_settled(parts, is_liar, group), 0 <= one < parts.size, not is_liar[one]
-  require every id, part in parts { is_liar[id] or part.ready_for == mix }
+  require is_settled(parts, is_liar, group), 0 <= one < parts.size, is_honest(is_liar, one)
+  require every id, part in parts {
+    if is_honest(is_liar, id) { part.ready_for == mix }
+  }
+
   claim parts[one].accepted == mix
 
   part = parts[one]
@@ -114,7 +124,7 @@ proof fn accepts_if_all_are_ready(
 
 // An honest node has had a quorum of echoes for the mix.
 spec fn reached_quorum(parts: [Broadcast], is_liar: [Bool], mix: Mix) -> Bool {
-  any id, part in parts { is_liar.get(id) == false and part.has_echo_quorum(mix) }
+  any id, part in parts { is_honest(is_liar, id) and part.has_echo_quorum(mix) }
 }
 
 // Two quorums share an honest node, which echoes only one mix.
@@ -132,8 +142,8 @@ proof fn only_one_reaches_quorum(
 
   prove every a, first in parts {
     every b, second in parts {
-      if not is_liar[a]
-          and not is_liar[b]
+      if is_honest(is_liar, a)
+          and is_honest(is_liar, b)
           and first.has_echo_quorum(mix)
           and second.has_echo_quorum(other) {
         mix == other
@@ -141,8 +151,12 @@ proof fn only_one_reaches_quorum(
     }
   } by {
     honest_overlap(is_liar, first.echoes, cast => cast == mix, second.echoes, cast => cast == other)
-    prove every voter, lies in is_liar {
-      lies or first.echoes[voter] != mix or second.echoes[voter] != other or mix == other
+    prove every voter in 0..is_liar.size {
+      if is_honest(is_liar, voter)
+          and first.echoes[voter] == mix
+          and second.echoes[voter] == other {
+        mix == other
+      }
     } by {
       // Both nodes have that voter's one echo.
       votes_arrive(parts, is_liar, group, voter, a, mix)
@@ -153,11 +167,11 @@ proof fn only_one_reaches_quorum(
 
 proof fn quorum_has_honest_echo(parts: [Broadcast], is_liar: [Bool], group: Group, mix: Mix) {
   require is_settled(parts, is_liar, group), reached_quorum(parts, is_liar, mix)
-  claim any id, part in parts { not is_liar[id] and part.has_said(:echo, mix) }
+  claim any id, part in parts { is_honest(is_liar, id) and part.has_said(:echo, mix) }
 
   prove every a, first in parts {
-    if not is_liar[a] and first.has_echo_quorum(mix) {
-      any id, part in parts { not is_liar[id] and part.has_said(:echo, mix) }
+    if is_honest(is_liar, a) and first.has_echo_quorum(mix) {
+      any id, part in parts { is_honest(is_liar, id) and part.has_said(:echo, mix) }
     }
   } by {
     one_is_honest(is_liar, first.echoes, cast => cast == mix)
@@ -176,24 +190,26 @@ proof fn votes_arrive(
   require is_settled(parts, is_liar, group), 0 <= voter < parts.size, 0 <= counter < parts.size
 
   spec (own, part) = (parts[voter], parts[counter])
-  claim if not is_liar[voter] and not is_liar[counter] {
+  claim if is_honest(is_liar, voter) and is_honest(is_liar, counter) {
     (part.echoes[voter] != mix or own.echoed == mix)
       and (part.readies[voter] != mix or own.ready_for == mix)
       and (own.echoed != mix or part.ready_for is not none or part.echoes[voter] == mix)
       and (own.ready_for != mix or part.accepted is not none or part.readies[voter] == mix)
   }
 
-  if not is_liar[voter] and not is_liar[counter] {
+  if is_honest(is_liar, voter) and is_honest(is_liar, counter) {
     prove not (own.has_said(:echo, mix) and part.awaits(voter, :echo))
     prove not (own.has_said(:ready, mix) and part.awaits(voter, :ready))
   }
 }
 
 pub proof fn ready_has_cause(part: Broadcast, is_liar: [Bool], mix: Mix) {
-  require are_allowed(is_liar, part.group),
+  require are_allowed(is_liar, part.group.size, part.group.liars),
     part.has_said(:ready, mix),
     not part.has_echo_quorum(mix)
-  claim any voter, lies in is_liar { not lies and part.has_noted(voter, :ready, mix) }
+  claim any voter in 0..is_liar.size {
+    is_honest(is_liar, voter) and part.has_noted(voter, :ready, mix)
+  }
 
   one_is_honest(is_liar, part.readies, cast => cast == mix)
 }

@@ -18,8 +18,8 @@ pub proof fn nodes_converge(roster: Roster, rounds: Int) {
     prove every one, node in roster.nodes {
       every other, peer in roster.nodes {
         every source: Source {
-          if roster.trusts(one)
-              and roster.trusts(other)
+          if roster.is_honest(one)
+              and roster.is_honest(other)
               and rounds <= node.moves.size
               and rounds <= peer.moves.size {
             node.moves[rounds - 1].mix.takes(source)
@@ -38,8 +38,8 @@ proof fn pair_converges(roster: Roster, round: Size, one: Int, other: Int, sourc
   require roster.is_seated(),
     accept_alike(roster),
     areas_overlap(roster),
-    roster.trusts(one),
-    roster.trusts(other)
+    roster.is_honest(one),
+    roster.is_honest(other)
   require round < roster.nodes[one].moves.size, round < roster.nodes[other].moves.size
   require are_within(roster, round, spread_after(round))
 
@@ -66,15 +66,15 @@ proof fn pair_converges(roster: Roster, round: Size, one: Int, other: Int, sourc
 spec fn honest_mixes(roster: Roster, rounds: Int) -> [Mix] {
   require roster.is_seated()
   claim every mix in result {
-    any id, node in roster.nodes { roster.trusts(id) and node.mix_after(rounds) == mix }
+    any id, node in roster.nodes { roster.is_honest(id) and node.mix_after(rounds) == mix }
   }
 
   claim every id, node in roster.nodes {
-    if roster.trusts(id) and node.mix_after(rounds) is some(mix) { result.has(mix) }
+    if roster.is_honest(id) and node.mix_after(rounds) is some(mix) { result.has(mix) }
   }
 
   roster.nodes
-    .filter(node => roster.trusts(node.id) and node.mix_after(rounds) is not none)
+    .filter(node => roster.is_honest(node.id) and node.mix_after(rounds) is not none)
     .map(node => node.mix_after(rounds) else node.mix)
 }
 
@@ -82,7 +82,7 @@ spec fn honest_mixes(roster: Roster, rounds: Int) -> [Mix] {
 proof fn moves_fairly(roster: Roster, round: Size, id: Int) {
   require roster.is_seated(),
     accept_alike(roster),
-    roster.trusts(id),
+    roster.is_honest(id),
     round < roster.nodes[id].moves.size
 
   spec move = roster.nodes[id].moves[round]
@@ -90,7 +90,7 @@ proof fn moves_fairly(roster: Roster, round: Size, id: Int) {
 
   last = honest_mixes(roster, round)
   prove every proposal in move.view {
-    if roster.trusts(proposal.author) { last.has(proposal.mix) }
+    if roster.is_honest(proposal.author) { last.has(proposal.mix) }
   } by {
     prove roster.nodes[id].accepted(round, proposal.author) == proposal.mix
     prove roster.nodes[proposal.author].mix_after(round) == proposal.mix
@@ -106,7 +106,8 @@ proof fn moves_fairly(roster: Roster, round: Size, id: Int) {
 proof fn only_liars_break(view: [Proposal], is_liar: [Bool], limit: Limit) {
   require is_by_author(view)
   require every proposal in view {
-    proposal.author < is_liar.size and (is_liar[proposal.author] or proposal.mix.meets(limit))
+    proposal.author < is_liar.size
+      and (not is_honest(is_liar, proposal.author) or proposal.mix.meets(limit))
   }
 
   claim breaking(view, limit) <= is_liar.count(lies => lies)

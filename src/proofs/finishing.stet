@@ -9,7 +9,7 @@ pub proof fn honest_nodes_finish(roster: Roster, rounds: Int) {
   if rounds > 0 {
     honest_nodes_finish(roster, rounds - 1)
     prove every id, node in roster.nodes {
-      if roster.trusts(id) { node.moves.size >= rounds }
+      if roster.is_honest(id) { node.moves.size >= rounds }
     } by {
       gets_witnesses(roster, rounds - 1, id)
     }
@@ -18,7 +18,7 @@ pub proof fn honest_nodes_finish(roster: Roster, rounds: Int) {
 
 pub spec fn have_reached(roster: Roster, round: Int) -> Bool {
   every id, node in roster.nodes {
-    if roster.trusts(id) { node.moves.size >= round }
+    if roster.is_honest(id) { node.moves.size >= round }
   }
 }
 
@@ -28,12 +28,12 @@ proof fn gets_witnesses(roster: Roster, round: Size, id: Int) {
     accept_alike(roster),
     round < roster.rounds,
     have_reached(roster, round),
-    roster.trusts(id)
+    roster.is_honest(id)
   claim roster.nodes[id].exchanges[round].has_witnesses()
 
   exchange = roster.nodes[id].exchanges[round]
   prove every reporter, report in exchange.reports {
-    if roster.trusts(reporter) { report is some(listed) and exchange.can_confirm(listed) }
+    if roster.is_honest(reporter) { report is some(listed) and exchange.can_confirm(listed) }
   } by {
     sends_report(roster, round, reporter)
     report_arrives(roster, round, reporter, id)
@@ -58,13 +58,13 @@ proof fn sends_report(roster: Roster, round: Size, id: Int) {
     accept_alike(roster),
     round < roster.rounds,
     have_reached(roster, round),
-    roster.trusts(id)
+    roster.is_honest(id)
 
   spec exchange = roster.nodes[id].exchanges[round]
   claim exchange.reported is not none
 
   prove every author, broadcast in exchange.broadcasts {
-    if roster.trusts(author) { broadcast.accepted is not none }
+    if roster.is_honest(author) { broadcast.accepted is not none }
   } by {
     prove roster.nodes[id].accepted(round, author) == roster.nodes[author].mix_after(round)
   }
@@ -74,7 +74,10 @@ proof fn sends_report(roster: Roster, round: Size, id: Int) {
 }
 
 proof fn report_arrives(roster: Roster, round: Size, reporter: Int, id: Int) {
-  require roster.is_settled(), round < roster.rounds, roster.trusts(reporter), roster.trusts(id)
+  require roster.is_settled(),
+    round < roster.rounds,
+    roster.is_honest(reporter),
+    roster.is_honest(id)
 
   spec (own, other) = (roster.nodes[reporter].exchanges[round], roster.nodes[id].exchanges[round])
   claim other.reports[reporter] == own.reported

@@ -42,7 +42,7 @@ proof fn first_record_is_true(council: Council, outcome: Outcome, id: Int) {
   require council.can_plan_from(outcome), council.is_honest(id)
 
   spec record = outcome.nodes[id].record(0)
-  spec is_liar = council.planners.map(planner => planner.lie is not none)
+  spec is_liar = council.liar_list()
   claim every author, accepted in record {
     if council.is_honest(author) { accepted == council.planners[author].mix }
   } by {

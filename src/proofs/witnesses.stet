@@ -8,7 +8,7 @@ pub proof fn views_overlap(roster: Roster) {
   prove every one, node in roster.nodes {
     every other, peer in roster.nodes {
       every round, move in node.moves {
-        if roster.trusts(one) and roster.trusts(other) and round < peer.moves.size {
+        if roster.is_honest(one) and roster.is_honest(other) and round < peer.moves.size {
           views_agree(move.view, peer.moves[round].view, roster.group)
         }
       }
@@ -20,7 +20,7 @@ pub proof fn views_overlap(roster: Roster) {
 
 // Two quorums of witnesses share an honest one, which gave both nodes the same report.
 proof fn share_a_witness(roster: Roster, round: Size, one: Int, other: Int) {
-  require roster.is_settled(), accept_alike(roster), roster.trusts(one), roster.trusts(other)
+  require roster.is_settled(), accept_alike(roster), roster.is_honest(one), roster.is_honest(other)
   require round < roster.nodes[one].moves.size, round < roster.nodes[other].moves.size
   claim views_agree(
     roster.nodes[one].moves[round].view,
@@ -43,7 +43,7 @@ proof fn share_a_witness(roster: Roster, round: Size, one: Int, other: Int) {
     report => report is some(listed) and covers(other_view, listed),
   )
   prove every reporter, report in reports {
-    if roster.trusts(reporter) { report == other_reports[reporter] }
+    if roster.is_honest(reporter) { report == other_reports[reporter] }
   } by {
     report_arrives(roster, round, reporter, one)
     report_arrives(roster, round, reporter, other)
