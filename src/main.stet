@@ -12,6 +12,7 @@ import ./liar { Lie }
 import ./middle { rounds_needed, spread_after }
 import ./mix { Mix }
 import ./network { Delays }
+import ./plan { Request }
 import ./printout
 import ./simulation { Council, Planner, ends_within_more }
 
@@ -110,9 +111,14 @@ fn parse_steps(text: Str, rounds: Size) -> Steps {
   fail Invalid { message: "--plan has to be 1/K for a whole K from 1 to 10,000, as in 1/20 or 5%" }
 }
 
-fn parse_current(text: Str, steps: Steps?) -> Mix {
-  if steps is none { fail Invalid { message: "--current needs --plan" } }
-  parse_mix(text, "--current")
+// Returns none if no plan was asked for.
+fn parse_request(options: Options, rounds: Size) -> Request? {
+  if options.plan is none and options.current is not none {
+    fail Invalid { message: "--current needs --plan" }
+  }
+
+  steps = parse_steps(try options.plan, rounds)
+  Request { steps, current: options.current.map(text => parse_mix(text, "--current")) }
 }
 
 // It can't reach a clock, a file or fresh random numbers, so the same options print the same run.
@@ -125,13 +131,12 @@ fn run(options: Options) uses Console {
   council = parse_council(options.proposals, options.liars)
   tolerance = parse_tolerance(options.tolerance)
   rounds = rounds_needed(tolerance)
-  steps: Steps? = if options.plan is some(step) { parse_steps(step, rounds) } else { none }
-  current: Mix? = if options.current is some(text) { parse_current(text, steps) } else { none }
+  request = parse_request(options, rounds)
   notation: printout.Notation = if options.exact { :fractions } else { :percentages }
   Console.print(printout.opening(council, rounds, tolerance, notation))
 
   outcome = council.run(rounds, options.network, options.seed)
-  if steps is none {
+  if request is none {
     for round in 0..rounds {
       Console.print(printout.polygons(council, outcome, round, notation))
     }
@@ -149,8 +154,8 @@ fn run(options: Options) uses Console {
   }
 
   Console.print(printout.closing(council, outcome))
-  if steps is some(count) {
-    Console.print(printout.adoption(council.adopted_plan(outcome, count, current), notation))
+  if request is some(asked) {
+    Console.print(printout.adoption(council.adopted_plan(outcome, asked), notation))
   }
 }
 

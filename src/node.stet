@@ -3,12 +3,11 @@
 // itself included.
 import ./common_area { Proposal, breaking, common_area }
 import ./exchange { Exchange, Statement }
-import ./grid { Steps }
 import ./group { Group, NodeId }
 import ./middle { is_central_among, simple_middle }
 import ./mix { Mix, Source, all_meet }
 import ./pact { Pact }
-import ./plan { Plan, Record }
+import ./plan { Plan, Record, Request }
 import ./polygon { Polygon }
 import ./shortening { is_within_leeway, shortened }
 import ./vector { Limit }
@@ -211,10 +210,10 @@ fn Node.move(edit self, view: [Proposal]) {
 }
 
 // Only call this once the network is quiet. Until then, other nodes may have accepted more.
-pub fn Node.plan(self, steps: Steps, current: Mix? = none) -> Plan {
+pub fn Node.plan(self, request: Request) -> Plan {
   require @exchanges.size > 0
 
-  Plan(@record(0), @record(@exchanges.size - 1), @group.liars, steps, current)
+  Plan(@record(0), @record(@exchanges.size - 1), @group.liars, request)
 }
 
 pub fn Node.record(self, round: Size) -> Record {

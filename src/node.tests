@@ -57,14 +57,14 @@ test "a finished node still helps the others" {
 test "the plan counts a proposal that's accepted after the node has moved on" {
   var node = first_of_five(1)
   _ = node.play(0, two_camps_and_an_outlier()[..4])
-  expect node.is_finished() and node.plan(2).missing == [4]
+  expect node.is_finished() and node.plan(Request { steps: 2 }).missing == [4]
 
   late = Statement.relay(:ready, Proposal { author: 4, mix: Mix.of(0, 0, 1) })
   for sender in 1..4 {
     _ = node.receive(sender, Message { round: 0, statement: late })
   }
 
-  plan = node.plan(2)
+  plan = node.plan(Request { steps: 2 })
   expect plan.missing.is_empty() and plan.proposals.size == 5
   expect plan.gap == Fraction.of(1, 2)
 }

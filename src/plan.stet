@@ -1,16 +1,18 @@
 // The one plan that a node adopts once the network is quiet. By then the honest nodes have all
 // accepted the same proposals, so they work out the same plan without another message.
+part proofs/plan
+
 import big { Integer }
 import ./aim { Aim }
 import ./blend { Blend, blends_for }
 import ./common_area { Proposal, breaking, lies_among, common_area }
+import ./current { Current, are_within_step }
 import ./fraction { Fraction }
 import ./grid { Steps, rounded }
 import ./group { NodeId }
 import ./honesty { are_allowed, is_honest }
-import ./mix { Mix, Source }
+import ./mix { Mix }
 import ./polygon { Polygon }
-import ./ratio { Ratio, equals_keeps_order }
 import ./vector { Limit }
 
 // The mix that a node has accepted from each author in one round, even after moving on.
@@ -29,34 +31,27 @@ pub spec fn honest_entries_meet(record: Record, is_liar: [Bool], limit: Limit) -
   }
 }
 
+// What a council asks for: a plan in these steps, and the mix in force if it may be kept.
+pub data Request { steps: Steps, current: Mix? = none }
+
 pub data Plan {
   steps: Steps,
   proposals: List<Proposal>,  // from the first round
   missing: List<NodeId>,      // known liars
   area: Polygon,              // the backed area
-  current: Mix?,              // the mix in force
+  current: Current?,
   mix: Mix,
   gap: Fraction,  // from the aim
   blends: List<Blend>,
 }
 
-spec fn are_within_step(a: Mix, b: Mix, steps: Steps) -> Bool {
-  step = Ratio { above: 1, below: steps }
-  every source: Source {
-    a.takes(source).minus(b.takes(source)).at_most(step)
-      and b.takes(source).minus(a.takes(source)).at_most(step)
-  }
-}
-
 // The first round says which mixes are backed, and the last says which of them to prefer.
-pub fn Plan.new(
-  first: Record,
-  last: Record,
-  liars: Size,
-  steps: Steps,
-  current: Mix? = none,
-) -> Plan {
-  claim result.current == current
+pub fn Plan.new(first: Record, last: Record, liars: Size, request: Request) -> Plan {
+  claim result.current?.mix == request.current
+  claim if result.current is some(current) {
+    current.is_backed == result.area.contains(current.mix)
+  }
+
   claim every blend in result.blends {
     blend.gives(result.mix) and blend.draws_on(result.proposals)
   }
@@ -85,45 +80,24 @@ pub fn Plan.new(
   claim result.area.holds(result.mix)
 
   // No backed mix is more than two steps nearer the aim, unless a current mix was given.
-  claim if current is none { aim_of(last).is_nearly_best(result.mix, result.area, steps) }
+  claim if request.current is none {
+    aim_of(last).is_nearly_best(result.mix, result.area, request.steps)
+  }
 
   (proposals, missing) = roll_call(first)
   doubt = Size.of(liars - missing.size) else panic("only liars are missing")
   area = common_area(proposals, doubt)
-  aim = aim_of(last)
-  choice = aim.choose(area, steps)
-  mix = if current is some(in_force) and is_kept(in_force, choice, area, steps) {
-    in_force
+  (aim, steps) = (aim_of(last), request.steps)
+  usual = aim.choose(area, steps)
+  current = request.current.map(mix => Current(mix, area))
+  mix = if current is some(in_force) and in_force.is_kept(usual, steps) {
+    in_force.mix
   } else {
-    choice
+    usual
   }
 
   blends = blends_for(mix, proposals, doubt)
   Plan { steps, proposals, missing, area, current, mix, gap: aim.gap(mix), blends }
-}
-
-// The plan is the current mix if that's backed and within one step of the usual plan, and otherwise
-// it's the usual plan. This is only here for its claim. A lemma would also have to prove that the
-// calls return.
-pub fn is_current_or_usual(
-  first: Record,
-  last: Record,
-  liars: Size,
-  steps: Steps,
-  current: Mix,
-) -> ProofOnly<Bool> {
-  claim result
-
-  usual = Plan(first, last, liars, steps)
-  plan = Plan(first, last, liars, steps, current)
-  is_backed = usual.area.contains(current)
-  proof_only(
-    if is_backed and are_within_step(current, usual.mix, steps) {
-      plan == Plan { ..usual, current, mix: current, gap: plan.gap, blends: plan.blends }
-    } else {
-      plan == Plan { ..usual, current }
-    }
-  )
 }
 
 fn aim_of(last: Record) -> Aim { Aim.median_of(last.filter_map(accepted => accepted)) }
@@ -161,30 +135,6 @@ fn roll_call(record: Record) -> (List<Proposal>, List<NodeId>) {
   }
 
   (proposals, missing)
-}
-
-// A change of one step isn't worth making. But however near it is, a mix outside the backed area
-// may be one that only a liar supports.
-fn is_kept(current: Mix, choice: Mix, area: Polygon, steps: Steps) -> Bool {
-  claim result == (are_within_step(current, choice, steps) and area.contains(current))
-
-  is_far = Source.all.any(source => {
-    rises_over_step(current, choice, source, steps)
-      or rises_over_step(choice, current, source, steps)
-  })
-
-  not is_far and area.contains(current)
-}
-
-fn rises_over_step(from: Mix, to: Mix, source: Source, steps: Steps) -> Bool {
-  claim result
-    == not to.takes(source).minus(from.takes(source)).at_most(Ratio { above: 1, below: steps })
-
-  (rise, step) = (to.change_from(from, source), Fraction.of(1, steps))
-  spec exact_rise = to.takes(source).minus(from.takes(source))
-  spec exact_step = Ratio { above: 1, below: steps }
-  proof equals_keeps_order(rise.value(), step.value(), exact_rise, exact_step)
-  rise.exceeds(step)
 }
 
 pub fn Plan.is_in_steps(self) -> Bool { rounded(@mix, Integer.from_int(@steps)) == @mix }

@@ -7,17 +7,17 @@ fn all_at(mix: Mix) -> Record { List.filled(5, mix) }
 
 test "a missing node is a known liar, so there's less doubt about the rest" {
   last = all_at(Mix.of(0, 0, 1))
-  doubted = Plan(square_and(Mix.of(1, 1, 2)), last, 1, 4)
+  doubted = Plan(square_and(Mix.of(1, 1, 2)), last, 1, Request { steps: 4 })
   expect doubted.missing.is_empty() and doubted.area.corners == [Mix.of(1, 1, 2)]
 
-  trusted = Plan(square_and(none), last, 1, 4)
+  trusted = Plan(square_and(none), last, 1, Request { steps: 4 })
   expect trusted.missing == [4] and trusted.area.corners.size == 4
   expect trusted.mix == Mix.of(0, 0, 1) and trusted.blends.size == 1
 }
 
 test "the aim counts a known liar, and a node that's only missing at the end isn't one" {
   (low, high) = (Mix.of(1, 0, 3), Mix.of(2, 0, 2))
-  plan = Plan(square_and(none), [none, low, low, high, high], 1, 8)
+  plan = Plan(square_and(none), [none, low, low, high, high], 1, Request { steps: 8 })
   expect plan.missing == [4] and plan.mix == Mix.of(3, 0, 5) and plan.gap == Fraction.of(0, 1)
 }
 
@@ -29,13 +29,13 @@ test "a plan is in steps only if every share is" {
     (Mix.of(1, 1, 0), 3, false),
     (Mix.of(0, 0, 1), 1, true),
   )
-  plan = Plan(all_at(mix), all_at(mix), 1, steps)
+  plan = Plan(all_at(mix), all_at(mix), 1, Request { steps })
   expect plan.mix == mix and plan.is_in_steps() == is_in_steps
 }
 
 // The whole square is backed, and the step is 10%.
 fn plan_in_square(aim: Mix, current: Mix?) -> Plan {
-  Plan(square_and(none), all_at(aim), 1, 10, current)
+  Plan(square_and(none), all_at(aim), 1, Request { steps: 10, current })
 }
 
 test "a current mix within one step is kept, with its own gap and blends" {
@@ -56,7 +56,8 @@ test "a current mix that's over a step away in any one share isn't kept" {
   (x, y, z) = each((101, -50, -51), (-50, 101, -51), (-50, -51, 101))
   way = each(1, -1)
   current = Mix.of(300 + way * x, 300 + way * y, 400 + way * z)
-  expect plan_in_square(aim, current) == Plan { ..plan_in_square(aim, none), current }
+  usual = plan_in_square(aim, none)
+  expect plan_in_square(aim, current) == Plan { ..usual, current: Current(current, usual.area) }
 }
 
 test "the step is measured from the plan, and not from the aim" {
@@ -73,7 +74,7 @@ test "a current mix is kept on the backed area's edge, but not just past it" {
 
 test "a current mix is preferred to a choice that's not in steps too" {
   (corner, other) = (Mix.of(5, 3, 2), Mix.of(2, 6, 2))
-  expect Plan([corner, other], [corner, corner], 0, 4).mix == corner
-  expect Plan([corner, other], [corner, corner], 0, 4, Mix.of(3, 5, 2)).mix == Mix.of(3, 5, 2)
-  expect Plan([corner, other], [corner, corner], 0, 4, other).mix == corner
+  between = Mix.of(3, 5, 2)
+  (current, adopted) = each<(Mix?, Mix)>((none, corner), (between, between), (other, corner))
+  expect Plan([corner, other], [corner, corner], 0, Request { steps: 4, current }).mix == adopted
 }

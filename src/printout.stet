@@ -99,14 +99,14 @@ pub fn adoption(plan: Plan, notation: Notation) -> Text {
   if not plan.missing.is_empty() { lines.push(row("missing", numbered(plan.missing))) }
   lines.push(row("backed area", notation.polygon(plan.area)))
   if plan.current is some(current) {
-    mark = if plan.area.contains(current) { "" } else { "  not backed" }
-    lines.push(row("current", "{notation.mix(current)}{mark}"))
+    mark = if current.is_backed { "" } else { "  not backed" }
+    lines.push(row("current", "{notation.mix(current.mix)}{mark}"))
   }
 
   note = if plan.is_in_steps() { "" } else { "  not in steps" }
   lines.push(row("adopt", "{plan.mix.percentages()} = {plan.mix}{note}"))
   if plan.current is some(current) {
-    lines.push(row("change", notation.change(current, plan.mix)))
+    lines.push(row("change", notation.change(current.mix, plan.mix)))
   }
 
   lines.push(row("off the aim by", notation.share(plan.gap)))

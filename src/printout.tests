@@ -1,5 +1,6 @@
 import ./fixtures { FewSteps, proposed }
 import ./plain_geometry { Spot, all_spots, depth }
+import ./plan { Request }
 
 // Returns the labels and the polygons of the rows that omit someone. Only the view matters to them.
 fn without_rows(view: [Proposal], liars: Size) -> List<Text> {
@@ -45,10 +46,10 @@ test "a current mix is marked just when it isn't backed, and is otherwise kept i
   notation: Notation,
 ) {
   (record, liars) = (spots.map(spot => some(spot.mix())), each(0, 1))
-  usual = Plan(record, record, liars, steps).mix
+  usual = Plan(record, record, liars, Request { steps }).mix
   for spot in all_spots() {
     (current, is_backed) = (spot.mix(), depth(spot, spots) > liars)
-    printed = adoption(Plan(record, record, liars, steps, current), notation)
+    printed = adoption(Plan(record, record, liars, Request { steps, current }), notation)
     mark = if is_backed { "" } else { "  not backed" }
     expect printed.contains("\n  current         {notation.mix(current)}{mark}\n")
 

@@ -7,7 +7,6 @@ import ./agreement {
   nodes_converge, views_overlap,
 }
 import ./fraction { Fraction }
-import ./grid { Steps }
 import ./group { Group, NodeId }
 import ./honesty { are_allowed, is_honest }
 import ./liar { Lie }
@@ -16,7 +15,7 @@ import ./mix { Mix, Source }
 import ./network { Delays, Network, Packet }
 import ./node { Message, Node, all_keep }
 import ./pact { Pact }
-import ./plan { Plan, honest_entries_meet, only_liars_are_missing }
+import ./plan { Plan, Request, honest_entries_meet, only_liars_are_missing }
 import ./ratio { Ratio }
 import ./roster { Roster, stays_matched, stays_sound }
 import ./spread { agree_within }
@@ -213,10 +212,10 @@ pub spec fn Council.can_plan_from(self, outcome: Outcome) -> Bool {
 }
 
 // The honest nodes all arrive at the same plan, so it's enough to ask one.
-pub fn Council.adopted_plan(self, outcome: Outcome, steps: Steps, current: Mix?) -> Plan {
+pub fn Council.adopted_plan(self, outcome: Outcome, request: Request) -> Plan {
   proved require @can_plan_from(outcome)
   claim every id, node in outcome.nodes {
-    if @is_honest(id) { node.plan(steps, current) == result }
+    if @is_honest(id) { node.plan(request) == result }
   }
 
   // The plan lies within the polygon of the honest starting proposals.
@@ -243,7 +242,7 @@ pub fn Council.adopted_plan(self, outcome: Outcome, steps: Steps, current: Mix?)
     first_record_is_true(self, outcome, id)
   }
 
-  outcome.nodes[id].plan(steps, current)
+  outcome.nodes[id].plan(request)
 }
 
 fn Council.send_to_all(

@@ -52,20 +52,20 @@ fn checked_run(council: Council, tolerance: Fraction, delays: Delays, seed: Int)
 
   expect mixes == ids.map(id => nodes[id].mix)
   expect not spread(mixes).exceeds(tolerance)
-  for steps in [3, 20] { check_plan(council, outcome, supported, steps, none) }
+  for steps in [3, 20] { check_plan(council, outcome, supported, Request { steps }) }
 
   // At the coarsest step any current mix is near enough to keep, even a liar's proposal.
   for planner in council.planners.filter(planner => planner.lie is not none) {
-    check_plan(council, outcome, supported, 1, planner.mix)
+    check_plan(council, outcome, supported, Request { steps: 1, current: planner.mix })
   }
 
-  check_plan(council, outcome, supported, 20, mixes[0])
+  check_plan(council, outcome, supported, Request { steps: 20, current: mixes[0] })
   mixes
 }
 
-fn check_plan(council: Council, outcome: Outcome, supported: Polygon, steps: Steps, current: Mix?) {
-  plan = council.adopted_plan(outcome, steps, current)
-  for id in council.honest_ids() { expect outcome.nodes[id].plan(steps, current) == plan }
+fn check_plan(council: Council, outcome: Outcome, supported: Polygon, request: Request) {
+  plan = council.adopted_plan(outcome, request)
+  for id in council.honest_ids() { expect outcome.nodes[id].plan(request) == plan }
   expect supported.contains(plan.mix)
   expect plan.blends.any(blend => blend.portions.all(portion => {
     council.planners[portion.proposal.author] == Planner { mix: portion.proposal.mix }
@@ -165,8 +165,8 @@ test "with no liar and one round, the order and the seed don't move the plan" (
   seed: Int,
 ) {
   (usual, shuffled) = (Council(honest(mixes_at(spots)), 1), seated(spots, [none], seed))
-  expect shuffled.adopted_plan(shuffled.run(1, delays, seed), 50, none).mix
-    == usual.adopted_plan(usual.run(1, :steady, 1), 50, none).mix
+  expect shuffled.adopted_plan(shuffled.run(1, delays, seed), Request { steps: 50 }).mix
+    == usual.adopted_plan(usual.run(1, :steady, 1), Request { steps: 50 }).mix
 }
 
 test "a lone node with no liars keeps its proposal" {
