@@ -12,6 +12,10 @@ const two_camps = "1,0,0 1,0,0 0,1,0 0,1,0 stubborn:0,0,1"
 // The only mixes in whole percentages between these camps are their own.
 const far_camps = "90%,5%,5% 90%,5%,5% 90%,5%,5% 11%,47%,42% 11%,47%,42% 11%,47%,42%"
 
+// Its plan isn't in steps, and lies on the backed area's edge.
+const nearest_on_edge =
+  "48%,19%,33% 57%,38%,5% 40%,26%,34% 34%,36%,30% 54%,36%,10% --tolerance 0.7 --plan 1%"
+
 const outputs = embed "../test/outputs/"
 
 fn with_tool(scene: fn()) { scenarios.run(main, autostart: false, scene) }
@@ -131,10 +135,7 @@ test "a mix in steps is adopted unless it's over two steps worse than the neares
       "in_steps_nearby",
       "70%,20%,10% 70%,20%,10% 45%,30%,25% 55%,25%,20% 50%,30%,20% --tolerance 0.7 --plan 2%",
     ),
-    (
-      "nearest_on_edge",
-      "48%,19%,33% 57%,38%,5% 40%,26%,34% 34%,36%,30% 54%,36%,10% --tolerance 0.7 --plan 1%",
-    ),
+    ("nearest_on_edge", nearest_on_edge),
 
     // The camps adopt the mix where they met.
     ("thin_area", "{far_camps} --plan 1%"),
@@ -198,6 +199,14 @@ test "a current mix that isn't backed is changed, even by one step" with scenari
     // This one is in the honest polygon, but the nodes can't know that.
     expect run_command("{one_stubborn} --plan 1% --current 43%,22%,35%").stdout
       .contains("  change          (-1%, 0%, +1%)\n")
+  })
+}
+
+test "a plan on an edge is kept as its fractions, but not once it's rounded" with scenarios {
+  with_tool(() => {
+    command = "{nearest_on_edge} --current"
+    expect run_command("{command} 389/850,128/425,41/170").stdout.contains("change          none\n")
+    expect run_command("{command} 45.76%,30.12%,24.12%").stdout.contains("  not backed\n")
   })
 }
 
