@@ -198,6 +198,7 @@ proof fn votes_arrive(
   }
 
   if is_honest(is_liar, voter) and is_honest(is_liar, counter) {
+    // One step for each kind of vote.
     prove not (own.has_said(:echo, mix) and part.awaits(voter, :echo))
     prove not (own.has_said(:ready, mix) and part.awaits(voter, :ready))
   }

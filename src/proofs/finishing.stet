@@ -45,6 +45,7 @@ proof fn gets_witnesses(roster: Roster, round: Size, id: Int) {
     }
   }
 
+  // So the honest reports alone are a quorum of witnesses.
   all_honest_pass(
     roster.is_liar,
     exchange.reports,

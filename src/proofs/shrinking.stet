@@ -154,6 +154,8 @@ proof fn between_inner_ends(share: Ratio, low: Ratio, high: Ratio) {
   (most, least) = (inner_end(high, low), inner_end(low, high))
   gap = high.minus(low).times(Ratio { above: 31, below: 100 })
   (over, under) = (high.minus(share), share.minus(low))
+
+  // One step for each end of the range.
   prove over.above * gap.below - gap.above * over.below
     == high.below * (most.above * share.below - share.above * most.below)
   prove under.above * gap.below - gap.above * under.below
